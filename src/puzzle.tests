@@ -1,0 +1,20 @@
+import ./samples { notice, pair }
+
+fn issued(text: Wording, first_numbers: [Number]) -> Puzzle? {
+  issue(Design { title: "", advice: "", wording: text, first_numbers })
+}
+
+test "a puzzle starts without padding, and comes with a true version" {
+  made = issued(notice(), [5, 3]) else panic("it wasn't issued")
+  expect notice().sentence(made.start, 0) == "This sign has five e's and three t's."
+  expect notice().is_true(made.solution)
+}
+
+test "a design with no solution isn't issued" {
+  expect issued(Wording { ..notice(), max_padding: 0 }, [5, 3]) is none
+}
+
+test "nor is one that's true already, or that leaves a blank empty" {
+  expect issued(pair(), [5, 2]) is none
+  expect issued(pair(), [5]) is none
+}

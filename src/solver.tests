@@ -1,0 +1,45 @@
+import ./samples { notice, pair }
+
+type LetterChoice = Int where 0 <= it < 10
+
+// Tries every two numbers. The samples are too short to hold thirty of a letter.
+fn has_true_version(text: Wording, padding: [Size?]) -> Bool {
+  for first in 0..30 {
+    for second in 0..30 {
+      if text.is_true(Version { numbers: [first, second], padding }) { return true }
+    }
+  }
+
+  false
+}
+
+test "it agrees with trying every number" (
+  first: LetterChoice,
+  second: LetterChoice,
+  is_pair: Bool,
+  choice: u8,
+) {
+  var text = if is_pair { pair() } else { notice() }
+  text.blanks[0].letter = "etnoishrfz"[first]
+  text.blanks[1].letter = "etnoishrfz"[second]
+  paddings = every_padding(text)
+  padding = paddings[choice % paddings.size]
+  match solve_with(text, padding) {
+    some(found) => expect text.is_true(found) and found.padding == padding
+    none => expect not has_true_version(text, padding)
+  }
+}
+
+test "it pads no more than it has to" {
+  expect not has_true_version(notice(), [none, none, none])
+  expect solve(notice()) is some(found) and notice().is_true(found) and found.padding_count() == 1
+}
+
+test "it finds nothing if there's nothing to find" {
+  expect solve(Wording { ..notice(), max_padding: 0 }) is none
+}
+
+test "every way to pad is tried, up to the limit" {
+  expect every_padding(notice()).size == 1 + 3 + 3
+  expect every_padding(pair()).size == 3 * 3
+}
