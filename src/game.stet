@@ -1,0 +1,82 @@
+// One puzzle being played: the versions that have been tried, the moves, the loops and the win.
+import ./numbers { Number }
+import ./puzzle { Puzzle }
+import ./wording { Version }
+
+pub type Refusal = already_won | unchanged | too_much_padding
+
+// `earlier` has the versions before the current one, oldest first. A version's position there is
+// its attempt number, so the sign as it was issued is attempt 0.
+pub type Game {
+  pub readonly puzzle: Puzzle,
+  pub readonly current: Version,
+  pub readonly earlier: List<Version> = [],
+}
+  claim @puzzle.wording.allows(@current)
+
+pub fn Game.new(take puzzle: Puzzle) -> Game {
+  claim result.current == puzzle.start and result.earlier.is_empty()
+
+  Game { current: puzzle.start, puzzle }
+}
+
+pub fn Game.is_won(self) -> Bool {
+  claim result == every index, blank in @puzzle.wording.blanks {
+    @current.numbers[index] == @puzzle.wording.count(@current, blank)
+  }
+
+  @puzzle.wording.is_true(@current)
+}
+
+// Returns the latest earlier attempt that the current one repeats.
+pub fn Game.loop_start(self) -> Size? {
+  claim (result is not none) == @earlier.has(@current)
+  claim if result is some(start) {
+    start < @earlier.size
+      and @earlier[start].numbers == @current.numbers
+      and @earlier[start].padding == @current.padding
+      and every later in start + 1..@earlier.size { @earlier[later] != @current }
+  }
+
+  @earlier.find_last_where(version => version == @current)
+}
+
+pub fn Game.write_number(edit self, blank: Size, number: Number) {
+  require blank < @current.numbers.size
+
+  // Any number can be written in any blank, so every true version is within reach.
+  claim succeeds == (not (old self).is_won() and old @current.numbers[blank] != number)
+  claim if succeeds { @current.numbers[blank] == number }
+
+  var next = @current
+  next.numbers[blank] = number
+  @attempt(next)
+}
+
+// Takes the word off this sign if it's there. Otherwise puts it there, from wherever it was.
+pub fn Game.toggle_padding(edit self, word: Size, sign: Size) {
+  require word < @current.padding.size and sign < @puzzle.wording.signs.size
+
+  var next = @current
+  next.padding[word] = if next.padding[word] == sign { none } else { sign }
+  if next.padding_count() > @puzzle.wording.max_padding { fail Refusal.too_much_padding }
+  @attempt(next)
+}
+
+fn Game.attempt(edit self, take next: Version) {
+  proved require @puzzle.wording.allows(next)
+
+  // The history has just the versions that the sign has shown, and a win is never undone.
+  claim if succeeds {
+    @earlier == old @earlier + [old @current] and @current == next
+  }
+
+  claim if fails { identical(self, old self) }
+  claim fails == ((old self).is_won() or next == old @current)
+
+  if @is_won() { fail Refusal.already_won }
+
+  // Standing still isn't a loop.
+  if next == @current { fail Refusal.unchanged }
+  @earlier.push(replace(edit @current, next))
+}

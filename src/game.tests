@@ -1,0 +1,71 @@
+import ./puzzle { Design, issue }
+import ./samples { notice, pair }
+import ./wording { Wording }
+
+fn game_of(text: Wording, first_numbers: [Number]) -> Game {
+  Game(
+    issue(Design { title: "", advice: "", wording: text, first_numbers }) else panic("not issued")
+  )
+}
+
+test "a loop is found when an earlier version returns, and not before" {
+  var game = game_of(notice(), [5, 3])
+  game.write_number(0, 4)
+  game.write_number(0, 3)
+  expect game.loop_start() is none
+  game.write_number(0, 5)
+  expect game.loop_start() == 0
+  game.write_number(0, 3)
+  game.write_number(0, 5)
+  expect game.loop_start() == 3
+  game.write_number(0, 6)
+  expect game.loop_start() is none
+}
+
+test "the same numbers and counts with other padding are no loop" {
+  var game = game_of(notice(), [5, 3])
+  game.toggle_padding(1, 0)  // "old" has no e and no t.
+  expect game.loop_start() is none
+  game.toggle_padding(1, 0)
+  expect game.loop_start() == 0
+}
+
+test "nor is the same word on another sign" {
+  var game = game_of(pair(), [9, 9])
+  game.toggle_padding(0, 0)
+  game.toggle_padding(0, 1)
+  expect game.current.padding == [1, none] and game.loop_start() is none
+}
+
+test "the order in which padding was added doesn't matter" {
+  var game = game_of(pair(), [9, 9])
+  for word in [0, 1, 0, 0] { game.toggle_padding(word, 0) }
+  expect game.loop_start() == 2
+}
+
+test "writing the number that's there is no attempt" {
+  var game = game_of(notice(), [5, 3])
+  expect game.write_number(0, 5) fails :unchanged
+  expect game.earlier.is_empty()
+}
+
+test "padding stops at the limit, but a word can still be moved or taken off" {
+  var game = game_of(Wording { ..pair(), max_padding: 1 }, [9, 9])
+  game.toggle_padding(0, 0)
+  expect game.toggle_padding(1, each(0, 1)) fails :too_much_padding
+  game.toggle_padding(0, 1)
+  game.toggle_padding(0, 1)
+  game.toggle_padding(1, 0)
+  expect game.current.padding == [none, 0]
+}
+
+test "a true version wins though it isn't the issued one, and then stays" {
+  var game = game_of(pair(), [9, 9])
+  game.toggle_padding(0, 1)
+  game.write_number(0, 6)
+  expect not game.is_won()
+  game.write_number(1, 1)
+  expect game.is_won() and game.current != game.puzzle.solution
+  expect game.write_number(0, 7) fails :already_won
+  expect game.toggle_padding(0, 1) fails :already_won
+}
