@@ -28,6 +28,23 @@ pub fn Game.is_won(self) -> Bool {
   @puzzle.wording.is_true(@current)
 }
 
+// What the blank would have to say to be true of the signs as they stand.
+pub fn Game.count(self, blank: Size) -> Size {
+  @puzzle.wording.count(@current, @puzzle.wording.blanks[blank])
+}
+
+pub fn Game.is_right(self, blank: Size) -> Bool { @current.numbers[blank] == @count(blank) }
+
+// Looks from `first` onward, and then from the top.
+pub fn Game.next_wrong_blank(self, first: Size) -> Size? {
+  size = @current.numbers.size
+  for blank in first..first + size {
+    if not @is_right(blank % size) { return blank % size }
+  }
+
+  none
+}
+
 // Returns the latest earlier attempt that the current one repeats.
 pub fn Game.loop_start(self) -> Size? {
   claim (result is not none) == @earlier.has(@current)
