@@ -5,7 +5,8 @@ import ./numbers { Number }
 import ./wording { Blank }
 
 pub type App {
-  games: List<Game>,
+  // One for each puzzle, so that leaving a puzzle loses nothing.
+  pub readonly games: List<Game>,
   pub readonly level: Size = 0,
   // The blank that a typed word goes into.
   pub readonly selected: Size = 0,
@@ -26,6 +27,22 @@ fn App.open(edit self, level: Size) {
   @level = level
   @typed.clear()
   @selected = @game().next_wrong_blank(0) else 0
+}
+
+pub fn App.move_level(edit self, step: Int) { @open((@level + step).floor_mod(@games.size)) }
+
+pub fn App.restart(edit self) {
+  @games[@level] = Game(@game().puzzle)
+  @open(@level)
+}
+
+// Looks from this level onward, and then from the first.
+pub fn App.next_unsolved(self) -> Size? {
+  for level in @level..@level + @games.size {
+    if not @games[level % @games.size].is_won() { return level % @games.size }
+  }
+
+  none
 }
 
 pub fn App.game(self) -> read Game { @games[@level] }
@@ -56,7 +73,9 @@ pub fn App.move_selection(edit self, step: Int) {
   @selected = (@selected + step).floor_mod(@game().current.numbers.size)
 }
 
+// Writes the typed word on the sign, or after a win, goes on to another puzzle.
 pub fn App.enter(edit self) {
+  if @game().is_won() and @next_unsolved() is some(level) { return @open(level) }
   if @typed.is_empty() { return }
   if @typed_number() is some(number) { return @write(number) }
   @notice = "That isn't a number word from zero to {numbers.word(numbers.largest)}."
@@ -71,6 +90,7 @@ pub fn App.toggle_padding(edit self, word: Size) {
     return
   }
 
+  @typed.clear()
   sign = @blank().sign
   @games[@level].toggle_padding(word, sign) catch refusal { @explain(refusal) }
 }

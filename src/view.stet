@@ -4,7 +4,13 @@ import extra/tui { Run, Style }
 import ./app { App }
 import ./board
 
-const key_help = [("↑↓", "choose"), ("=", "copy count"), ("Esc", "quit")]
+const key_help = [
+  ("↑↓", "choose"),
+  ("=", "copy count"),
+  ("[ ]", "puzzle"),
+  ("^R", "restart"),
+  ("Esc", "quit"),
+]
 
 pub fn show(edit app: App) {
   ui.with_size((_, rows) => ui.column(height: :fill, padding: (1, 0), () => {
@@ -38,6 +44,9 @@ fn handle_key(edit app: App, event: tui.Event) -> Bool {
     :key(:char(char), :plain) if char is 'a'..='z' | 'A'..='Z' | ' ' | '-' => app.type_char(char)
     :key(:char(char), :plain) if char is '1'..='9' => app.toggle_padding(Int(char) - Int('1'))
     :key(:char('='), :plain) => app.copy_count()
+    :key(:char('['), :plain) | :key(:page_up, _) => app.move_level(-1)
+    :key(:char(']'), :plain) | :key(:page_down, _) => app.move_level(1)
+    :key(:char('r'), :ctrl) => app.restart()
     :key(:enter, _) => app.enter()
     :key(:backspace, _) => app.erase_char()
     :key(:escape, _) => app.back_out()
@@ -50,7 +59,15 @@ fn handle_key(edit app: App, event: tui.Event) -> Bool {
 }
 
 fn header(app: App) {
-  ui.label("{app.level + 1}. {app.game().puzzle.title}", style: Style { bold: true })
+  ui.row(() => {
+    ui.label("{app.level + 1}. {app.game().puzzle.title}", style: Style { bold: true })
+    ui.spacer()
+    for level, game in app.games {
+      dot = if game.is_won() { '●' } else { '○' }
+      style = Style { color: if game.is_won() { :green } else { :usual } }
+      ui.label(if level == app.level { "[{dot}]" } else { " {dot} " }, style: style)
+    }
+  })
 }
 
 fn play_area(app: App, rows: Size) {
@@ -72,8 +89,14 @@ fn status(app: App) -> Run {
 
   if game.is_won() {
     attempts = game.earlier.size.with_noun("attempt", "attempts")
+    onward = if app.next_unsolved() is none {
+      "That was the last lie in town."
+    } else {
+      "Press Enter for another puzzle."
+    }
+
     return Run {
-      text: "Every word is true, after {attempts}!",
+      text: "Every word is true, after {attempts}! {onward}",
       style: Style { color: :green, bold: true },
     }
   }

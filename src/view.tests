@@ -1,4 +1,5 @@
 // A Session runs the view with no terminal.
+import ./numbers
 
 const up = "\x1b[A"
 const down = "\x1b[B"
@@ -80,4 +81,46 @@ test "Esc drops a word, and then asks before quitting" {
   expect not player.press(each("n", escape)).contains("Quit?") and not player.session.has_quit()
   _ = player.press(escape + "y")
   expect player.session.has_quit()
+}
+
+// Types in the issued solution, as a player would.
+fn Player.solve(edit self) {
+  puzzle = @app.game().puzzle
+  for word, place in puzzle.solution.padding {
+    sign = place else continue
+    while @app.blank().sign != sign { _ = @press(down) }
+    _ = @press("{word + 1}")
+  }
+
+  for blank, number in puzzle.solution.numbers {
+    if @app.game().is_won() { return }
+    while @app.selected != blank { _ = @press(down) }
+    _ = @press("{numbers.word(number)}\r")
+  }
+}
+
+test "every puzzle can be won from the keyboard, and Enter finds one that was skipped" {
+  var player = Player()
+  _ = player.press("]")
+  for level in 1..player.app.games.size {
+    expect player.app.level == level
+    player.solve()
+    expect player.press("").contains("Every word is true")
+    _ = player.press("\r")
+  }
+
+  player.solve()
+  expect player.press("\r").contains("last lie") and player.app.level == 0
+}
+
+test "a puzzle waits as it was left, until it's restarted" {
+  expect screen_after("five\r][").contains("five t's")
+  expect screen_after("[").contains("11. The whirlpool")
+  restarted = screen_after("five\r\x12")
+  expect restarted.contains("three t's") and not restarted.contains("A loop!")
+}
+
+test "padding goes on the sign that's being corrected" {
+  screen = screen_after("]]]]]]1" + down + down + "2")
+  expect screen.contains("The smug sign") and screen.contains("My tiresome rival")
 }
