@@ -4,7 +4,7 @@ import extra/tui { Run, Style }
 import ./app { App }
 import ./game { Game }
 import ./numbers { Number }
-import ./wording { Letter, letter_name }
+import ./wording { Letter, letter_name, sign_name }
 
 const muted = Style { dim: true }
 const padding_style = Style { color: :cyan }
@@ -12,8 +12,6 @@ const padding_style = Style { color: :cyan }
 fn verdict_style(is_right: Bool) -> Style {
   Style { color: if is_right { :green } else { :red }, bold: true }
 }
-
-fn sign_name(sign: Size) -> Char { Char('A' + u8(sign)) }
 
 // Picks out each `letter` in the text, so that the player can check a count by eye.
 fn marked(text: Str, letter: Letter?, style: Style) -> List<Run> {

@@ -3,6 +3,7 @@ import extra/term_ui as ui
 import extra/tui { Run, Style }
 import ./app { App }
 import ./board
+import ./trail
 
 const key_help = [
   ("↑↓", "choose"),
@@ -15,7 +16,11 @@ const key_help = [
 pub fn show(edit app: App) {
   ui.with_size((_, rows) => ui.column(height: :fill, padding: (1, 0), () => {
     header(app)
-    play_area(app, rows)
+    ui.row(height: :fill, gap: 1, () => {
+      play_area(app, rows)
+      trail.show(app.game())
+    })
+
     footer()
   }))
 
@@ -96,7 +101,7 @@ fn status(app: App) -> Run {
     }
 
     return Run {
-      text: "Every word is true, after {attempts}! {onward}",
+      text: "Every word is true, after {attempts}!\n{onward}",
       style: Style { color: :green, bold: true },
     }
   }
@@ -110,7 +115,7 @@ fn status(app: App) -> Run {
 
   place = if start == 0 { "the start" } else { "attempt {start}" }
   Run {
-    text: "A loop! You're exactly where you were at {place}. {way_out}",
+    text: "A loop! This is the same as {place}.\n{way_out}",
     style: Style { color: :magenta, bold: true },
   }
 }

@@ -1,4 +1,5 @@
 // A Session runs the view with no terminal.
+import ./catalog
 import ./numbers
 
 const up = "\x1b[A"
@@ -36,8 +37,9 @@ test "a word isn't on the sign until Enter, and then its own letters count" {
 }
 
 test "a word may be typed with capitals, spaces and corrections" {
-  expect screen_after(each("Twenty One\r", " twenty-one \r", "twex\x7fnty  o\r"))
-    .contains("twenty-one t's")
+  var player = Player()
+  _ = player.press(each("Twenty One\r", " twenty-one \r", "twex\x7fnty  o\r"))
+  expect player.app.game().current.numbers == [5, 21]
   expect screen_after("twenty \r").contains("twenty t's")
 }
 
@@ -56,11 +58,11 @@ test "honest corrections go around in a circle" {
     expect not player.press(word + "\r").contains("A loop!")
   }
 
-  expect player.press("five\r").contains("A loop! You're exactly where you were at attempt 1.")
+  expect player.press("five\r").contains("A loop! This is the same as attempt 1.")
   expect not player.press("3").contains("A loop!")
 }
 
-test "= makes the same corrections" { expect screen_after("=======").contains("at attempt 1.") }
+test "= makes the same corrections" { expect screen_after("=======").contains("as attempt 1.") }
 
 test "padding breaks out, and a true sign wins" {
   screen = screen_after("five\rfour\r1")
@@ -123,4 +125,39 @@ test "a puzzle waits as it was left, until it's restarted" {
 test "padding goes on the sign that's being corrected" {
   screen = screen_after("]]]]]]1" + down + down + "2")
   expect screen.contains("The smug sign") and screen.contains("My tiresome rival")
+}
+
+test "the side pane shows an eddy only while an attempt repeats" {
+  var player = Player()
+  expect not player.press("======").contains("eddy")
+  screen = player.press("=")
+  expect screen.contains("An eddy of 6 attempts") and screen.contains("1=7")
+  expect screen.contains("╭▸1: 5 5") and screen.contains("│ 2: 4 5") and screen.contains("╰─7: 5 5")
+  escaped = player.press("3")
+  expect not escaped.contains("eddy") and escaped.contains("8: 5 5 +3")
+}
+
+test "an eddy turns, and nothing else keeps a timer running" {
+  var player = Player()
+  _ = player.press("======")
+  expect player.session.next_timeout() is none
+  before = player.press("=")
+  player.session.advance(500ms)
+  expect player.press("") != before
+}
+
+test "copying the counts leads into an eddy in every puzzle" {
+  var player = Player()
+  _ = player.press("]".repeat(each(0..catalog.designs.size)))
+  while player.app.game().loop_start() is none {
+    expect not player.app.game().is_won()
+    player.app.copy_count()
+  }
+
+  expect player.press("").contains("An eddy of")
+}
+
+test "a screen of any size can be drawn" (columns: u8, rows: u8) {
+  var player = Player((Int(columns), Int(rows)))
+  for keys in ["", "=======", "=1", "[[[1twen"] { _ = player.press(keys) }
 }

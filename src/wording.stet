@@ -37,6 +37,8 @@ pub fn letter_name(letter: Letter, amount: Int) -> Text {
   if amount == 1 { "{Char(letter)}" } else { "{Char(letter)}'s" }
 }
 
+pub fn sign_name(sign: Size) -> Char { Char('A' + u8(sign)) }
+
 pub fn Version.padding_count(self) -> Size { @padding.count(place => place is not none) }
 
 // The screen draws these pieces and the counts are taken from them, so the two can't disagree.
