@@ -1,6 +1,7 @@
 // The state of the interface, and what each command does to it. It knows nothing about the screen.
 import ./catalog
 import ./game { Game, Refusal }
+import ./hints
 import ./numbers { Number }
 import ./wording { Blank }
 
@@ -93,6 +94,24 @@ pub fn App.toggle_padding(edit self, word: Size) {
   @typed.clear()
   sign = @blank().sign
   @games[@level].toggle_padding(word, sign) catch refusal { @explain(refusal) }
+}
+
+// Says what to do next, and selects the blank from which to do it.
+pub fn App.give_hint(edit self) {
+  hint = hints.next_step(@game()) else return @explain(:already_won)
+  words = @game().puzzle.wording.padding_words
+  @typed.clear()
+  (@selected, @notice) = match hint {
+    :write(blank, number) => (blank, "Hint: write \"{numbers.word(number)}\" here.")
+    :add(word, sign) => (@first_blank_on(sign), "Hint: press {word + 1} to add \"{words[word]}\".")
+    :remove(word, sign) =>
+      (@first_blank_on(sign), "Hint: press {word + 1} to drop \"{words[word]}\".")
+  }
+}
+
+fn App.first_blank_on(self, sign: Size) -> Size {
+  @game().puzzle.wording.blanks.find_where(blank => blank.sign == sign)
+    else panic("every sign has a blank")
 }
 
 fn App.write(edit self, number: Number) {

@@ -7,7 +7,9 @@ import ./trail
 
 const key_help = [
   ("↑↓", "choose"),
+  ("1-6", "pad"),
   ("=", "copy count"),
+  ("?", "hint"),
   ("[ ]", "puzzle"),
   ("^R", "restart"),
   ("Esc", "quit"),
@@ -49,6 +51,7 @@ fn handle_key(edit app: App, event: tui.Event) -> Bool {
     :key(:char(char), :plain) if char is 'a'..='z' | 'A'..='Z' | ' ' | '-' => app.type_char(char)
     :key(:char(char), :plain) if char is '1'..='9' => app.toggle_padding(Int(char) - Int('1'))
     :key(:char('='), :plain) => app.copy_count()
+    :key(:char('?'), :plain) => app.give_hint()
     :key(:char('['), :plain) | :key(:page_up, _) => app.move_level(-1)
     :key(:char(']'), :plain) | :key(:page_down, _) => app.move_level(1)
     :key(:char('r'), :ctrl) => app.restart()

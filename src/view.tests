@@ -161,3 +161,15 @@ test "a screen of any size can be drawn" (columns: u8, rows: u8) {
   var player = Player((Int(columns), Int(rows)))
   for keys in ["", "=======", "=1", "[[[1twen"] { _ = player.press(keys) }
 }
+
+test "doing what each hint says on the screen wins" {
+  var player = Player()
+  _ = player.press("]".repeat(each(0..catalog.designs.size)) + "3" + up + "4")
+  for _ in 0..12 {
+    (_, some(hint)) = player.press("?").cut_text("Hint: ") else break
+    [verb, what, ..] = hint.words().list() else panic("the hint is too short")
+    _ = player.press(if verb == "write" { "{what.trim_chars("\"")}\r" } else { what })
+  }
+
+  expect player.app.game().is_won()
+}
