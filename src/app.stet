@@ -79,7 +79,7 @@ pub fn App.enter(edit self) {
   if @game().is_won() and @next_unsolved() is some(level) { return @open(level) }
   if @typed.is_empty() { return }
   if @typed_number() is some(number) { return @write(number) }
-  @notice = "That isn't a number word from zero to {numbers.word(numbers.largest)}."
+  @notice = "That isn't a number word up to {numbers.word(numbers.largest)}."
   @typed.clear()
 }
 
@@ -87,7 +87,7 @@ pub fn App.copy_count(edit self) { @write(Number(@game().count(@selected))) }
 
 pub fn App.toggle_padding(edit self, word: Size) {
   if word >= @game().current.padding.size {
-    @notice = "There's no padding word {word + 1}. To write a number, spell it out."
+    @notice = "There's no padding word {word + 1}. Spell numbers out."
     return
   }
 
@@ -124,6 +124,6 @@ fn App.explain(edit self, refusal: Refusal) {
   @notice = match refusal {
     :already_won => "It's true already, so leave it be."
     :unchanged => "The sign already says that."
-    :too_much_padding => "There's no room for more padding. Take a word off first."
+    :too_much_padding => "There's no room for more padding. Drop a word."
   }
 }

@@ -12,7 +12,7 @@ const seconds_per_turn = 4.0
 // More attempts than this would overlap around the eddy.
 const max_floats = 12
 
-const loop_style = Style { color: :magenta, bold: true }
+pub const loop_style = Style { color: :magenta, bold: true }
 
 pub fn show(game: Game) {
   title = match game.loop_start() {

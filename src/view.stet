@@ -5,6 +5,10 @@ import ./app { App }
 import ./board
 import ./trail
 
+// Every puzzle fits in this, whatever is written on its signs.
+const full_columns = 80
+const full_rows = 24
+
 const key_help = [
   ("↑↓", "choose"),
   ("1-6", "pad"),
@@ -16,14 +20,20 @@ const key_help = [
 ]
 
 pub fn show(edit app: App) {
-  ui.with_size((_, rows) => ui.column(height: :fill, padding: (1, 0), () => {
+  ui.with_size((columns, rows) => ui.column(height: :fill, padding: (1, 0), () => {
     header(app)
     ui.row(height: :fill, gap: 1, () => {
       play_area(app, rows)
       trail.show(app.game())
     })
 
-    footer()
+    if columns >= full_columns and rows >= full_rows {
+      footer()
+    } else {
+      ui.label("Best at {full_columns}×{full_rows} or more. Esc quits.", style: Style {
+        color: :yellow,
+      })
+    }
   }))
 
   if app.is_confirming_quit {
@@ -85,42 +95,37 @@ fn play_area(app: App, rows: Size) {
     board.signs(app, is_roomy)
     if app.game().is_won() { ui.label("") } else { board.prompt(app) }
     board.tables(app)
-    ui.styled_text([status(app)])
+    ui.column(() => status(app))
   })
 }
 
-fn status(app: App) -> Run {
+fn status(app: App) {
   game = app.game()
-  if not app.notice.is_empty() {
-    return Run { text: app.notice, style: Style { color: :yellow } }
-  }
-
   if game.is_won() {
     attempts = game.earlier.size.with_noun("attempt", "attempts")
-    onward = if app.next_unsolved() is none {
-      "That was the last lie in town."
-    } else {
-      "Press Enter for another puzzle."
-    }
-
-    return Run {
-      text: "Every word is true, after {attempts}!\n{onward}",
-      style: Style { color: :green, bold: true },
-    }
+    ui.text("Every word is true, after {attempts}!", style: Style { color: :green, bold: true })
+  } else if game.loop_start() is some(start) {
+    place = if start == 0 { "the start" } else { "attempt {start}" }
+    ui.text("A loop! This is the same as {place}.", style: trail.loop_style)
   }
 
-  start = game.loop_start() else return Run { text: game.puzzle.advice }
-  way_out = if game.puzzle.wording.max_padding > 0 {
-    "Press a padding word's digit to break out."
+  if app.notice.is_empty() {
+    ui.text(advice(app))
   } else {
-    "To break out, try a number that isn't the count."
+    ui.text(app.notice, style: Style { color: :yellow })
+  }
+}
+
+fn advice(app: App) -> Text {
+  game = app.game()
+  if game.is_won() {
+    if app.next_unsolved() is none { return "That was the last lie in town." }
+    return "Press Enter for another puzzle."
   }
 
-  place = if start == 0 { "the start" } else { "attempt {start}" }
-  Run {
-    text: "A loop! This is the same as {place}.\n{way_out}",
-    style: Style { color: :magenta, bold: true },
-  }
+  if game.loop_start() is none { return game.puzzle.advice }
+  if game.puzzle.wording.max_padding > 0 { return "Press a padding word's digit to break out." }
+  "To break out, try a number that isn't the count."
 }
 
 fn footer() {

@@ -85,6 +85,11 @@ test "Esc drops a word, and then asks before quitting" {
   expect player.session.has_quit()
 }
 
+fn Player.write(edit self, blank: Size, number: numbers.Number) {
+  while @app.selected != blank { _ = @press(down) }
+  _ = @press("{numbers.word(number)}\r")
+}
+
 // Types in the issued solution, as a player would.
 fn Player.solve(edit self) {
   puzzle = @app.game().puzzle
@@ -96,8 +101,7 @@ fn Player.solve(edit self) {
 
   for blank, number in puzzle.solution.numbers {
     if @app.game().is_won() { return }
-    while @app.selected != blank { _ = @press(down) }
-    _ = @press("{numbers.word(number)}\r")
+    @write(blank, number)
   }
 }
 
@@ -172,4 +176,82 @@ test "doing what each hint says on the screen wins" {
   }
 
   expect player.app.game().is_won()
+}
+
+// Reads the signs off the screen, as a player does.
+fn signs_on(screen: Str) -> List<Text> {
+  var signs = List<Text>(), lines = List<Text>()
+  for line in screen.lines() {
+    if line.strip_prefix(" │") is some(rest) { lines.push(rest.cut_text("│").0.trim()) }
+    if line.starts_with(" ╰") {
+      signs.push(replace(edit lines, []).join(" ").trim().replace("- ", "-"))
+    }
+  }
+
+  signs
+}
+
+const moves = [
+  "=",
+  "=",
+  "=",
+  "=",
+  "1",
+  "2",
+  "4",
+  down,
+  "one\r",
+  "four\r",
+  "five\r",
+  "six\r",
+  "se",
+  "?",
+]
+
+test "the counts, the win and the loop agree with the signs on the screen" (
+  level: u8,
+  choices: [u8; 40],
+) {
+  var player = Player()
+  var seen: List<List<Text>> = [signs_on(player.press("]".repeat(level % catalog.designs.size)))]
+  for choice in choices {
+    screen = player.press(moves[choice % moves.size])
+    signs = signs_on(screen)
+    if seen.last() != signs { seen.push(signs) }
+    is_repeat = seen[..seen.size - 1].has(signs)
+    expect screen.contains("A loop!") == is_repeat and screen.contains("An eddy") == is_repeat
+
+    var is_true = true
+    for index, blank in player.app.game().puzzle.wording.blanks {
+      says = player.app.game().current.numbers[index]
+      has = signs[blank.about].lower_ascii().count("{Char(blank.letter)}")
+      expect signs[blank.sign].contains(" {numbers.word(says)} {Char(blank.letter)}")
+      expect screen.contains("{says}{"{has}".pad_start(4)} {if says == has { "✓" } else { "✗" }}")
+      if says != has { is_true = false }
+    }
+
+    expect screen.contains("Every word is true") == is_true
+    if is_true { return }
+  }
+}
+
+test "the longest signs fit in 80 by 24, with their counts and a loop's message" {
+  var player = Player()
+  _ = player.press("]".repeat(each(0..catalog.designs.size)))
+  text = player.app.game().puzzle.wording
+  between = each("", down + down)
+  for blank in 0..text.blanks.size { player.write(blank, 77) }
+  _ = player.press("2{between}4{between}5")
+  player.write(0, 90)
+  player.write(0, 77)
+  screen = player.press("")
+  expect signs_on(screen)
+    == List.filled_by(text.signs.size, sign => text.sentence(player.app.game().current, sign))
+  expect screen.count("✗") == text.blanks.size and screen.contains("A loop!")
+  expect screen.contains("break out")
+}
+
+test "a small window says what size it needs" {
+  var player = Player((60, 20))
+  expect player.press("").contains("80×24")
 }
