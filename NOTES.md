@@ -13,3 +13,15 @@
 4. A loop is announced when, and only when, I'm back at exactly an earlier state: the same numbers,
    and the same padding on the same signs.
 5. I can only pad with words from the puzzle's list, and with no more of them than it allows.
+
+## Other rules
+- Number words run from zero to ninety-nine. After "one" the letter has no plural, so that sign has
+  one s fewer.
+- An attempt is one change to the signs: a number written, or a padding word added, moved or
+  dropped. Writing the number that's already there isn't one, and nor is a word that's half typed.
+- Adding a padding word and dropping it again is a loop, since the earlier state has returned.
+- A loop is measured from the latest time that the state was seen. Restarting forgets the attempts.
+- Each padding word can be on one sign at a time, and the limit covers all of a puzzle's signs.
+  Padding appears in the list's order, whatever order it was added in.
+- Two puzzles offer no padding. Each of the others needs some.
+- A puzzle that's won can't be changed until it's restarted, which makes it unsolved again.

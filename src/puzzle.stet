@@ -17,7 +17,7 @@ pub type Puzzle {
   claim @wording.allows(@solution) and @wording.is_true(@solution)
   claim @wording.allows(@start) and not @wording.is_true(@start)
 
-// Returns none for a design that can't be solved, or that needs no solving.
+// Returns none for a design that leaves a blank empty, can't be solved, or needs no solving.
 pub fn issue(design: Design) -> Puzzle? {
   text = design.wording
   start = Version {
