@@ -20,6 +20,13 @@ pub fn word(number: Number) -> Text {
 // Returns the smallest number whose word begins with `typed`. A whole word always gives its own
 // number, since "six" comes before "sixteen" and "sixty".
 pub fn complete(typed: Str) -> Number? {
+  claim match result {
+    some(number) => not typed.is_empty()
+      and word(number).starts_with(typed)
+      and every smaller in 0..number { not word(smaller).starts_with(typed) }
+    none => typed.is_empty() or every number in 0..=largest { not word(number).starts_with(typed) }
+  }
+
   if typed.is_empty() { return none }
   for number in 0..=largest {
     if word(number).starts_with(typed) { return number }
