@@ -16,7 +16,7 @@ pub data Wording {
   blanks: List<Blank>,
   padding_words: List<Text> = [],
   max_padding: Size = 0,
-}
+} where every blank in blanks { blank.sign < signs.size and blank.about < signs.size }
 
 // The part that they can: a number for each blank, and for each padding word the sign that it's on.
 // Padding is always written in the list's order, so versions that look the same are equal.
@@ -26,8 +26,46 @@ pub type Role = fixed | padding | number(blank: Size)
 
 pub data Piece { text: Text, role: Role = :fixed }
 
+pub fn Wording.fits(self, version: Version) -> Bool {
+  version.numbers.size == @blanks.size and version.padding.size == @padding_words.size
+}
+
+// The spec functions here say what a sign reads and when it's true. The code below is proved
+// against them, so they share nothing with it but `numbers.word`, which is tested for every number.
+
+pub spec fn Wording.sign_text(self, version: Version, sign: Size) -> [u8] {
+  require @fits(version) and sign < @signs.size
+
+  @signs[sign].opening.bytes
+    + range_list(0, @padding_words.size).flat_map(word => @padding_text(version, sign, word))
+    + range_list(0, @blanks.size).flat_map(blank => @blank_text(version, sign, blank))
+    + @signs[sign].closing.bytes
+}
+
+spec fn Wording.padding_text(self, version: Version, sign: Size, word: Int) -> [u8] {
+  require @fits(version) and 0 <= word < @padding_words.size
+
+  if version.padding[word] == sign { " ".bytes + @padding_words[word].bytes } else { [] }
+}
+
+spec fn Wording.blank_text(self, version: Version, sign: Size, index: Int) -> [u8] {
+  require @fits(version) and 0 <= index < @blanks.size
+
+  blank = @blanks[index]
+  number = version.numbers[index]
+  if blank.sign != sign { return [] }
+  singular = blank.lead.bytes + numbers.word(number).bytes + [' ', blank.letter]
+  if number == 1 { singular } else { singular + "'s".bytes }
+}
+
+pub spec fn text_of(pieces: [Piece]) -> [u8] { pieces.flat_map(piece => piece.text.bytes) }
+
+pub spec fn occurrences(text: [u8], letter: Letter) -> Int {
+  text.count(byte => byte == letter or byte == letter - 'a' + 'A')
+}
+
 pub fn count_letter(text: Str, letter: Letter) -> Size {
-  claim result == text.bytes.count(byte => byte == letter or byte == letter - 'a' + 'A')
+  claim result == occurrences(text.bytes, letter)
 
   text.bytes.count(byte => byte.lower_ascii() == letter)
 }
@@ -43,12 +81,32 @@ pub fn Version.padding_count(self) -> Size { @padding.count(place => place is no
 
 // The screen draws these pieces and the counts are taken from them, so the two can't disagree.
 pub fn Wording.pieces(self, version: Version, sign: Size) -> List<Piece> {
+  require @fits(version) and sign < @signs.size
+  claim text_of(result) == @sign_text(version, sign)
+
+  // The word that the screen marks as right or wrong for a blank is that blank's own.
+  claim every piece in result {
+    if piece.role is :number(blank) {
+      blank < @blanks.size
+        and @blanks[blank].sign == sign
+        and piece.text == numbers.word(version.numbers[blank])
+    }
+  }
+
   var pieces: List<Piece> = [Piece { text: @signs[sign].opening }]
   for index, word in @padding_words {
+    invariant text_of(pieces)
+      == @signs[sign].opening.bytes
+        + range_list(0, index).flat_map(done => @padding_text(version, sign, done))
+
     if version.padding[index] == sign { pieces.push(Piece { text: " {word}", role: :padding }) }
   }
 
+  spec padded = text_of(pieces)
   for index, blank in @blanks {
+    invariant text_of(pieces)
+      == padded + range_list(0, index).flat_map(done => @blank_text(version, sign, done))
+
     if blank.sign != sign { continue }
     number = version.numbers[index]
     pieces.push(Piece { text: blank.lead })
@@ -61,7 +119,16 @@ pub fn Wording.pieces(self, version: Version, sign: Size) -> List<Piece> {
 }
 
 pub fn Wording.sentence(self, version: Version, sign: Size) -> Text {
-  @pieces(version, sign).map(piece => piece.text).join("")
+  require @fits(version) and sign < @signs.size
+  claim result.bytes == @sign_text(version, sign)
+
+  pieces = @pieces(version, sign)
+  proof joining_keeps_text(pieces)
+  pieces.map(piece => piece.text).join("")
+}
+
+proof fn joining_keeps_text(pieces: [Piece]) {
+  claim pieces.map(piece => piece.text).join("") == text_of(pieces)
 }
 
 // How many of the blank's letter there really are on the sign that it describes.
@@ -71,8 +138,7 @@ pub fn Wording.count(self, version: Version, blank: Blank) -> Size {
 
 // Whether the version fills every blank and keeps to the rules for padding.
 pub fn Wording.allows(self, version: Version) -> Bool {
-  version.numbers.size == @blanks.size
-    and version.padding.size == @padding_words.size
+  @fits(version)
     and version.padding.all(place => if place is some(sign) { sign < @signs.size } else { true })
     and version.padding_count() <= @max_padding
 }
