@@ -21,24 +21,50 @@ pub fn Game.new(take puzzle: Puzzle) -> Game {
 }
 
 pub fn Game.is_won(self) -> Bool {
-  claim result == every index, blank in @puzzle.wording.blanks {
-    @current.numbers[index] == @puzzle.wording.count(@current, blank)
-  }
+  claim result == @puzzle.wording.tells_truth(@current)
+
+  // The player never has every tick without a win, or a win beside a cross.
+  claim result == every blank, number in @current.numbers { number == @true_count(blank) }
 
   @puzzle.wording.is_true(@current)
 }
 
 // What the blank would have to say to be true of the signs as they stand.
 pub fn Game.count(self, blank: Size) -> Size {
+  require blank < @current.numbers.size
+  claim result == @true_count(blank)
+
   @puzzle.wording.count(@current, @puzzle.wording.blanks[blank])
 }
 
-pub fn Game.is_right(self, blank: Size) -> Bool { @current.numbers[blank] == @count(blank) }
+pub fn Game.is_right(self, blank: Size) -> Bool {
+  require blank < @current.numbers.size
+  claim result == (@current.numbers[blank] == @true_count(blank))
+
+  @current.numbers[blank] == @count(blank)
+}
+
+pub spec fn Game.true_count(self, blank: Int) -> Int {
+  require 0 <= blank < @current.numbers.size
+
+  @puzzle.wording.true_count(@current, @puzzle.wording.blanks[blank])
+}
 
 // Looks from `first` onward, and then from the top.
 pub fn Game.next_wrong_blank(self, first: Size) -> Size? {
+  require first <= @current.numbers.size
+  claim (result is none) == @is_won()
+  claim if result is some(blank) { blank < @current.numbers.size and not @is_right(blank) }
+
   size = @current.numbers.size
   for blank in first..first + size {
+    invariant every seen in 0..size {
+      if first <= seen < blank or seen + size < blank {
+        @current.numbers[seen] == @true_count(seen)
+      }
+    }
+
+    prove blank % size == if blank < size { blank } else { blank - size }
     if not @is_right(blank % size) { return blank % size }
   }
 

@@ -1,4 +1,6 @@
 // What the signs say, how their letters are counted, and when they're true.
+part proofs/wording
+
 import ./numbers { Number }
 
 pub type Letter = u8 where 'a' <= it <= 'z'
@@ -64,6 +66,18 @@ pub spec fn occurrences(text: [u8], letter: Letter) -> Int {
   text.count(byte => byte == letter or byte == letter - 'a' + 'A')
 }
 
+pub spec fn Wording.true_count(self, version: Version, blank: Blank) -> Int {
+  require @fits(version) and blank.about < @signs.size
+
+  occurrences(@sign_text(version, blank.about), blank.letter)
+}
+
+pub spec fn Wording.tells_truth(self, version: Version) -> Bool {
+  require @fits(version)
+
+  every index, blank in @blanks { version.numbers[index] == @true_count(version, blank) }
+}
+
 pub fn count_letter(text: Str, letter: Letter) -> Size {
   claim result == occurrences(text.bytes, letter)
 
@@ -127,27 +141,30 @@ pub fn Wording.sentence(self, version: Version, sign: Size) -> Text {
   pieces.map(piece => piece.text).join("")
 }
 
-proof fn joining_keeps_text(pieces: [Piece]) {
-  claim pieces.map(piece => piece.text).join("") == text_of(pieces)
-}
-
 // How many of the blank's letter there really are on the sign that it describes.
 pub fn Wording.count(self, version: Version, blank: Blank) -> Size {
+  require @fits(version) and blank.about < @signs.size
+  claim result == @true_count(version, blank)
+
   count_letter(@sentence(version, blank.about), blank.letter)
 }
 
 // Whether the version fills every blank and keeps to the rules for padding.
 pub fn Wording.allows(self, version: Version) -> Bool {
+  claim result
+    == (version.numbers.size == @blanks.size
+      and version.padding.size == @padding_words.size
+      and version.padding.size - version.padding.count_of(none) <= @max_padding
+      and not any place in version.padding { place is some(sign) and sign >= @signs.size })
+
   @fits(version)
     and version.padding.all(place => if place is some(sign) { sign < @signs.size } else { true })
     and version.padding_count() <= @max_padding
 }
 
 pub fn Wording.is_true(self, version: Version) -> Bool {
-  require version.numbers.size == @blanks.size
-  claim result == every index, blank in @blanks {
-    version.numbers[index] == count_letter(@sentence(version, blank.about), blank.letter)
-  }
+  require @fits(version)
+  claim result == @tells_truth(version)
 
   for index, blank in @blanks {
     if version.numbers[index] != @count(version, blank) { return false }

@@ -1,0 +1,73 @@
+// Lemmas about a sign's text and its counts.
+part of wording
+
+proof fn joining_keeps_text(pieces: [Piece]) {
+  claim pieces.map(piece => piece.text).join("") == text_of(pieces)
+}
+
+// Nothing on a sign is left out of a count or counted twice, however its text is put together.
+pub proof fn every_word_counts(text: Wording, version: Version, sign: Size, letter: Letter) {
+  require text.fits(version) and sign < text.signs.size
+  claim occurrences(text.sign_text(version, sign), letter)
+    == occurrences(text.signs[sign].opening.bytes, letter)
+      + text.count_in_padding(version, sign, letter, text.padding_words.size)
+      + text.count_in_blanks(version, sign, letter, text.blanks.size)
+      + occurrences(text.signs[sign].closing.bytes, letter)
+
+  padding_adds_up(text, version, sign, letter, text.padding_words.size)
+  blanks_add_up(text, version, sign, letter, text.blanks.size)
+}
+
+// What the padding words before `end` add to a sign's count.
+spec fn Wording.count_in_padding(
+  self,
+  version: Version,
+  sign: Size,
+  letter: Letter,
+  end: Int,
+) -> Int {
+  require @fits(version) and 0 <= end <= @padding_words.size
+
+  range_list(0, end).sum(word => {
+    if version.padding[word] == sign { occurrences(@padding_words[word].bytes, letter) } else { 0 }
+  })
+}
+
+// The same for blanks. Each has a lead, a number word, the letter that it names, and a plural's s.
+spec fn Wording.count_in_blanks(
+  self,
+  version: Version,
+  sign: Size,
+  letter: Letter,
+  end: Int,
+) -> Int {
+  require @fits(version) and 0 <= end <= @blanks.size
+
+  range_list(0, end).sum(index => {
+    if @blanks[index].sign != sign { return 0 }
+    occurrences(@blanks[index].lead.bytes, letter)
+      + occurrences(numbers.word(version.numbers[index]).bytes, letter)
+      + Int(letter == @blanks[index].letter)
+      + Int(letter == 's' and version.numbers[index] != 1)
+  })
+}
+
+proof fn padding_adds_up(text: Wording, version: Version, sign: Size, letter: Letter, end: Int) {
+  require text.fits(version) and 0 <= end <= text.padding_words.size
+  claim text.count_in_padding(version, sign, letter, end) == occurrences(
+    range_list(0, end).flat_map(word => text.padding_text(version, sign, word)),
+    letter,
+  )
+
+  if end > 0 { padding_adds_up(text, version, sign, letter, end - 1) }
+}
+
+proof fn blanks_add_up(text: Wording, version: Version, sign: Size, letter: Letter, end: Int) {
+  require text.fits(version) and 0 <= end <= text.blanks.size
+  claim text.count_in_blanks(version, sign, letter, end) == occurrences(
+    range_list(0, end).flat_map(blank => text.blank_text(version, sign, blank)),
+    letter,
+  )
+
+  if end > 0 { blanks_add_up(text, version, sign, letter, end - 1) }
+}
