@@ -13,9 +13,25 @@ pub type Game {
   pub readonly earlier: List<Version> = [],
 }
   claim @puzzle.wording.allows(@current)
+  claim (@earlier + [@current])[0] == @puzzle.start
+
+  // Standing still is never taken for a loop.
+  claim @earlier.last() != @current
+
+  // These hold of every move, including any that's added later. The history gains the old version
+  // exactly when the signs change, and loses nothing, so no loop is missed or made up.
+  claim every method {
+    @earlier == if @current == old @current { old @earlier } else { old @earlier + [old @current] }
+  }
+
+  claim every method { identical(@puzzle, old @puzzle) }
+  claim every method {
+    if fails or (old self).is_won() { identical(self, old self) }
+  }
 
 pub fn Game.new(take puzzle: Puzzle) -> Game {
   claim result.current == puzzle.start and result.earlier.is_empty()
+  claim identical(result.puzzle, puzzle) and not result.is_won()
 
   Game { current: puzzle.start, puzzle }
 }
@@ -89,7 +105,15 @@ pub fn Game.write_number(edit self, blank: Size, number: Number) {
 
   // Any number can be written in any blank, so every true version is within reach.
   claim succeeds == (not (old self).is_won() and old @current.numbers[blank] != number)
-  claim if succeeds { @current.numbers[blank] == number }
+  claim if succeeds {
+    @current.numbers == (old @current.numbers).with_item_at(blank, number)
+      and @current.padding == old @current.padding
+      and @earlier == old @earlier + [old @current]
+  }
+
+  claim if fails {
+    if (old self).is_won() { fails :already_won } else { fails :unchanged }
+  }
 
   var next = @current
   next.numbers[blank] = number
@@ -100,6 +124,24 @@ pub fn Game.write_number(edit self, blank: Size, number: Number) {
 pub fn Game.toggle_padding(edit self, word: Size, sign: Size) {
   require word < @current.padding.size and sign < @puzzle.wording.signs.size
 
+  // Until the win, a word can always be moved or dropped, and can be added while there's room.
+  spec before = old @current.padding
+  spec is_full = before.size - before.count_of(none) == old @puzzle.wording.max_padding
+  claim if (old self).is_won() {
+    fails :already_won
+  } else if before[word] is none and is_full {
+    fails :too_much_padding
+  } else {
+    succeeds
+  }
+
+  claim if succeeds {
+    @current.padding == before.with_item_at(word, if before[word] == sign { none } else { sign })
+      and @current.numbers == old @current.numbers
+      and @earlier == old @earlier + [old @current]
+  }
+
+  if @is_won() { fail Refusal.already_won }
   var next = @current
   next.padding[word] = if next.padding[word] == sign { none } else { sign }
   if next.padding_count() > @puzzle.wording.max_padding { fail Refusal.too_much_padding }

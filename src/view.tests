@@ -76,6 +76,12 @@ test "a move that's refused says why" {
   expect screen_after("7").contains("no padding word 7")
 }
 
+test "a player who has won with no room left isn't told to drop a word" {
+  screen = screen_after("five\rfour\r31" + "2")
+  expect screen.contains("2 of 2 used") and screen.contains("Every word is true")
+  expect screen.contains("It's true already")
+}
+
 test "Esc drops a word, and then asks before quitting" {
   var player = Player()
   expect not player.press("fi" + escape).contains("Quit?") and player.app.typed.is_empty()
