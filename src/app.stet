@@ -17,6 +17,44 @@ pub type App {
   pub notice: Text = "",
   pub is_confirming_quit: Bool = false,
 }
+  claim @level < @games.size and @selected < @games[@level].current.numbers.size
+
+  // No command touches a puzzle that isn't on the screen, or swaps the one that is for another.
+  claim every method {
+    @games.size == old @games.size
+      and identical(@games[old @level].puzzle, (old @games)[old @level].puzzle)
+      and every level, game in @games {
+        level == old @level or identical(game, (old @games)[level])
+      }
+  }
+
+  claim every method except [restart] {
+    is_at_most_one_attempt((old @games)[old @level], @games[old @level])
+  }
+
+  // Typing, choosing a blank, taking a hint and changing puzzle aren't attempts.
+  claim every pub method except [restart, enter, copy_count, toggle_padding] {
+    identical(@games, old @games)
+  }
+
+spec fn is_at_most_one_attempt(before: Game, after: Game) -> Bool {
+  if after.current == before.current { return after.earlier == before.earlier }
+  not before.puzzle.wording.tells_truth(before.current)
+    and after.earlier == before.earlier + [before.current]
+}
+
+// Whether `after` is `before` with the number in its selected blank, and no other change to the
+// signs.
+spec fn has_written(before: App, after: App, number: Int) -> Bool {
+  was = before.games[before.level].current
+  now = after.games[after.level].current
+  after.level == before.level
+    and now.padding == was.padding
+    and now.numbers.size == was.numbers.size
+    and every blank, written in now.numbers {
+      written == if blank == before.selected { number } else { was.numbers[blank] }
+    }
+}
 
 pub fn App.new() -> App {
   var app = App { games: List.filled_by(catalog.designs.size, level => Game(catalog.issue(level))) }
@@ -25,14 +63,19 @@ pub fn App.new() -> App {
 }
 
 fn App.open(edit self, level: Size) {
+  require level < @games.size
+
   @level = level
   @typed.clear()
-  @selected = @game().next_wrong_blank(0) else 0
+  @selected = @games[level].next_wrong_blank(0) else 0
 }
 
 pub fn App.move_level(edit self, step: Int) { @open((@level + step).floor_mod(@games.size)) }
 
 pub fn App.restart(edit self) {
+  claim @level == old @level and @game().current == @game().puzzle.start
+  claim @game().earlier.is_empty() and not @game().is_won()
+
   @games[@level] = Game(@game().puzzle)
   @open(@level)
 }
@@ -76,6 +119,12 @@ pub fn App.move_selection(edit self, step: Int) {
 
 // Writes the typed word on the sign, or after a win, goes on to another puzzle.
 pub fn App.enter(edit self) {
+  claim if not (old self).game().is_won() and (old self).typed_number() is some(number) {
+    has_written(old self, self, number)
+  } else {
+    identical(@games, old @games)
+  }
+
   if @game().is_won() and @next_unsolved() is some(level) { return @open(level) }
   if @typed.is_empty() { return }
   if @typed_number() is some(number) { return @write(number) }
@@ -83,7 +132,11 @@ pub fn App.enter(edit self) {
   @typed.clear()
 }
 
-pub fn App.copy_count(edit self) { @write(Number(@game().count(@selected))) }
+pub fn App.copy_count(edit self) {
+  claim has_written(old self, self, (old self).game().true_count(old @selected))
+
+  @write(Number(@game().count(@selected)))
+}
 
 pub fn App.toggle_padding(edit self, word: Size) {
   if word >= @game().current.padding.size {
@@ -115,6 +168,9 @@ fn App.first_blank_on(self, sign: Size) -> Size {
 }
 
 fn App.write(edit self, number: Number) {
+  claim @level == old @level
+  claim if not (old self).game().is_won() { has_written(old self, self, number) }
+
   @typed.clear()
   @games[@level].write_number(@selected, number) catch refusal { return @explain(refusal) }
   if @game().next_wrong_blank(@selected + 1) is some(blank) { @selected = blank }

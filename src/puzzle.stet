@@ -14,8 +14,8 @@ pub type Puzzle {
   pub readonly solution: Version,
 }
   // Every puzzle has a solution that keeps to its rules, and none begins solved.
-  claim @wording.allows(@solution) and @wording.is_true(@solution)
-  claim @wording.allows(@start) and not @wording.is_true(@start)
+  claim @wording.allows(@solution) and @wording.tells_truth(@solution)
+  claim @wording.allows(@start) and not @wording.tells_truth(@start)
 
 // Returns none for a design that leaves a blank empty, can't be solved, or needs no solving.
 pub fn issue(design: Design) -> Puzzle? {
