@@ -12,6 +12,30 @@ test "every puzzle is issued, and needs padding if it offers any" {
   expect (made.solution.padding_count() > 0) == (made.wording.max_padding > 0)
 }
 
+test "two puzzles offer no padding" {
+  expect designs.count(design => design.wording.padding_words.is_empty()) == 2
+}
+
+// A loop between two such versions wouldn't be announced, though the player would see one.
+test "no two ways to pad a sign read the same" {
+  words = designs[each(0..designs.size)].wording.padding_words
+  expect Set.of(words).size == words.size
+  expect words.all(word => not word.is_empty() and word.bytes.all(byte => byte.is_letter()))
+}
+
+test "the keys can put any padding word on any sign" {
+  text = designs[each(0..designs.size)].wording
+  expect text.padding_words.size <= 6
+  for sign in 0..text.signs.size { expect text.blanks.any(blank => blank.sign == sign) }
+}
+
+test "no sign has an accented letter, which a count would miss" {
+  text = designs[each(0..designs.size)].wording
+  expect text.signs.all(sign => sign.opening.is_ascii() and sign.closing.is_ascii())
+  expect text.blanks.all(blank => blank.lead.is_ascii())
+  expect text.padding_words.all(word => word.is_ascii())
+}
+
 test "no count can pass the largest number that can be typed" {
   text = designs[each(0..designs.size)].wording
   for blank in text.blanks {

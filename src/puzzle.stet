@@ -19,6 +19,12 @@ pub type Puzzle {
 
 // Returns none for a design that leaves a blank empty, can't be solved, or needs no solving.
 pub fn issue(design: Design) -> Puzzle? {
+  claim if result is some(made) {
+    made.wording == design.wording
+      and made.start.numbers == design.first_numbers
+      and every place in made.start.padding { place is none }
+  }
+
   text = design.wording
   start = Version {
     numbers: design.first_numbers,
