@@ -1,24 +1,4 @@
-// Written out in full, so that it shares neither a table nor a rule with `word`.
-const english = """
-  zero one two three four five six seven eight nine
-  ten eleven twelve thirteen fourteen fifteen sixteen seventeen eighteen nineteen
-  twenty twenty-one twenty-two twenty-three twenty-four
-  twenty-five twenty-six twenty-seven twenty-eight twenty-nine
-  thirty thirty-one thirty-two thirty-three thirty-four
-  thirty-five thirty-six thirty-seven thirty-eight thirty-nine
-  forty forty-one forty-two forty-three forty-four
-  forty-five forty-six forty-seven forty-eight forty-nine
-  fifty fifty-one fifty-two fifty-three fifty-four
-  fifty-five fifty-six fifty-seven fifty-eight fifty-nine
-  sixty sixty-one sixty-two sixty-three sixty-four
-  sixty-five sixty-six sixty-seven sixty-eight sixty-nine
-  seventy seventy-one seventy-two seventy-three seventy-four
-  seventy-five seventy-six seventy-seven seventy-eight seventy-nine
-  eighty eighty-one eighty-two eighty-three eighty-four
-  eighty-five eighty-six eighty-seven eighty-eight eighty-nine
-  ninety ninety-one ninety-two ninety-three ninety-four
-  ninety-five ninety-six ninety-seven ninety-eight ninety-nine
-  """
+import ./english
 
 test "numbers are spelled in English" {
   expect word(0) == "zero" and word(12) == "twelve" and word(19) == "nineteen"
@@ -26,9 +6,8 @@ test "numbers are spelled in English" {
 }
 
 test "no number is misspelled" {
-  spellings = english.words().list()
-  expect spellings.size == largest + 1
-  for number in 0..=largest { expect word(number) == spellings[number] }
+  expect english.numbers.size == largest + 1
+  for number in 0..=largest { expect word(number) == english.numbers[number] }
 }
 
 test "every word reads back as its own number" {

@@ -1,6 +1,9 @@
 // A Session runs the view with no terminal.
 import ./catalog
+import ./english
+import ./model { Command, Model }
 import ./numbers
+import ./solver
 
 const up = "\x1b[A"
 const down = "\x1b[B"
@@ -197,50 +200,6 @@ fn signs_on(screen: Str) -> List<Text> {
   signs
 }
 
-const moves = [
-  "=",
-  "=",
-  "=",
-  "=",
-  "1",
-  "2",
-  "4",
-  down,
-  "one\r",
-  "four\r",
-  "five\r",
-  "six\r",
-  "se",
-  "?",
-]
-
-test "the counts, the win and the loop agree with the signs on the screen" (
-  level: u8,
-  choices: [u8; 40],
-) {
-  var player = Player()
-  var seen: List<List<Text>> = [signs_on(player.press("]".repeat(level % catalog.designs.size)))]
-  for choice in choices {
-    screen = player.press(moves[choice % moves.size])
-    signs = signs_on(screen)
-    if seen.last() != signs { seen.push(signs) }
-    is_repeat = seen[..seen.size - 1].has(signs)
-    expect screen.contains("A loop!") == is_repeat and screen.contains("An eddy") == is_repeat
-
-    var is_true = true
-    for index, blank in player.app.game().puzzle.wording.blanks {
-      says = player.app.game().current.numbers[index]
-      has = signs[blank.about].lower_ascii().count("{Char(blank.letter)}")
-      expect signs[blank.sign].contains(" {numbers.word(says)} {Char(blank.letter)}")
-      expect screen.contains("{says}{"{has}".pad_start(4)} {if says == has { "✓" } else { "✗" }}")
-      if says != has { is_true = false }
-    }
-
-    expect screen.contains("Every word is true") == is_true
-    if is_true { return }
-  }
-}
-
 test "the longest signs fit in 80 by 24, with their counts and a loop's message" {
   var player = Player()
   _ = player.press("]".repeat(each(0..catalog.designs.size)))
@@ -260,4 +219,180 @@ test "the longest signs fit in 80 by 24, with their counts and a loop's message"
 test "a small window says what size it needs" {
   var player = Player((60, 20))
   expect player.press("").contains("80×24")
+}
+
+// Gives each command to both the program and the model, and holds the screen to the model.
+type Referee { player: Player, model: Model }
+
+fn Referee.new(level: Int) -> Referee {
+  var referee = Referee { player: Player(), model: Model() }
+  for _ in 0..level { referee.model.apply(:next_puzzle) }
+  check_screen(referee.player.press("]".repeat(level)), referee.model)
+  referee
+}
+
+fn Referee.play(edit self, command: Command) {
+  @model.apply(command)
+  check_screen(@player.press(keys_for(command)), @model)
+}
+
+fn keys_for(command: Command) -> Text {
+  match command {
+    :type_letters(letters) => letters
+    :erase => "\x7f"
+    :write(number) => "{english.numbers[number]}\r"
+    :enter => "\r"
+    :copy_count => "="
+    :pad(word) => "{word + 1}"
+    :up => up
+    :down => down
+    :previous_puzzle => "["
+    :next_puzzle => "]"
+    :restart => "\x12"
+  }
+}
+
+fn check_screen(screen: Str, expected: Model) {
+  expect signs_on(screen) == expected.signs()
+  check_counts(screen, expected)
+  check_win(screen, expected)
+  check_loop(screen, expected)
+}
+
+fn check_counts(screen: Str, expected: Model) {
+  lines = screen.lines()
+  heading = lines.find_where(line => line.contains("says has")) else panic("there are no counts")
+  (text, state, counts) = (expected.wording(), expected.state(), expected.counts())
+  for index, blank in text.blanks {
+    (says, has) = (state.numbers[index], counts[index])
+    var row = if index == expected.selected and not expected.is_won() { "› " } else { "" }
+    row += "{Char(blank.letter)}'s"
+    if text.signs.size > 1 { row += " on {Char("ABC"[blank.about])}" }
+    row += " {says} {has} {if says == has { "✓" } else { "✗" }}"
+    expect lines[heading + 1 + index].words().list().join(" ").starts_with(row)
+  }
+
+  used = state.padding.count(place => place is not none)
+  expect lines[heading].contains(
+    if text.max_padding == 0 { "no padding" } else { "{used} of {text.max_padding} used" }
+  )
+}
+
+fn check_win(screen: Str, expected: Model) {
+  is_won = expected.is_won()
+  expect screen.contains("Every word is true") == is_won
+    and screen.contains("Still water") == is_won
+  if is_won {
+    expect screen.contains("true, after {expected.attempts()} attempt")
+  }
+
+  dots = List.filled_by(catalog.designs.size, level => {
+    dot = if expected.is_solved(level) { "●" } else { "○" }
+    if level == expected.level { "[{dot}]" } else { "{dot}" }
+  })
+
+  expect screen.lines()[0].replace(" ", "").ends_with(dots.join(""))
+}
+
+fn check_loop(screen: Str, expected: Model) {
+  match expected.repeated_attempt() {
+    none => expect not screen.contains("A loop!") and not screen.contains("An eddy")
+    some(start) => {
+      place = if start == 0 { "the start" } else { "attempt {start}" }
+      expect screen.contains("A loop! This is the same as {place}.")
+      expect screen.contains("An eddy of {expected.attempts() - start} attempts")
+      expect screen.contains("{start}={expected.attempts()}")
+    }
+  }
+}
+
+fn Referee.select(edit self, blank: Int) {
+  while @model.selected != blank { @play(:down) }
+}
+
+fn Referee.pad_sign(edit self, word: Int, sign: Size) {
+  while @model.wording().blanks[@model.selected].sign != sign { @play(:down) }
+  @play(:pad(word))
+}
+
+// Changes the signs to this state, unless they come true on the way.
+fn Referee.go_to(edit self, target: model.State) {
+  while not @model.typed.is_empty() { @play(:erase) }
+  for word, place in target.padding {
+    if @model.state().padding[word] is some(sign) and place != sign { @pad_sign(word, sign) }
+  }
+
+  for word, place in target.padding {
+    if place is some(sign) and @model.state().padding[word] != sign { @pad_sign(word, sign) }
+  }
+
+  for blank, number in target.numbers {
+    if @model.is_won() or @model.state().numbers[blank] == number { continue }
+    @select(blank)
+    @play(:write(number))
+  }
+}
+
+// Keeps the padding if it can work, so the win is often not the issued solution.
+fn Referee.win(edit self) {
+  solution = solver.solve_with(@model.wording(), @model.state().padding)
+    else @player.app.game().puzzle.solution
+  @go_to(model.State {
+    numbers: solution.numbers.map(number => Int(number)),
+    padding: solution.padding,
+  })
+
+  expect @model.is_won()
+}
+
+// The model can't solve a puzzle, so it's told which blank the hint chose.
+fn Referee.take_hint(edit self) {
+  screen = @player.press("?")
+  @model.selected = @player.app.selected
+  @model.typed.clear()
+  check_screen(screen, @model)
+}
+
+type PaddingKey = Int where 0 <= it < 7
+type Presses = Int where 1 <= it <= 8
+
+type Step =
+  | write(numbers.Number)
+  | begin_word(numbers.Number)
+  | enter
+  | copy_counts(Presses)
+  | pad(PaddingKey)
+  | up
+  | down
+  | hint
+  | go_back(attempt: u8)
+  | win
+  | restart
+  | previous_puzzle
+  | next_puzzle
+
+fn Referee.take_step(edit self, step: Step) {
+  match step {
+    :write(number) => @play(:write(number))
+    :begin_word(number) => @play(:type_letters(english.numbers[number].first_bytes(2)))
+    :enter => @play(:enter)
+    :copy_counts(presses) => for _ in 0..presses { @play(:copy_count) }
+    :pad(word) => @play(:pad(word))
+    :up => @play(:up)
+    :down => @play(:down)
+    :hint => @take_hint()
+    :go_back(attempt) => @go_to(@model.histories[@model.level][attempt % (@model.attempts() + 1)])
+    :win => @win()
+    :restart => @play(:restart)
+    :previous_puzzle => @play(:previous_puzzle)
+    :next_puzzle => @play(:next_puzzle)
+  }
+}
+
+test "the counts, the win and the loop agree with the signs on the screen" (
+  level: u8,
+  steps: [Step; 40],
+) {
+  var referee = Referee(level % catalog.designs.size)
+  for step in steps { referee.take_step(step) }
 }
