@@ -396,3 +396,62 @@ test "the counts, the win and the loop agree with the signs on the screen" (
   var referee = Referee(level % catalog.designs.size)
   for step in steps { referee.take_step(step) }
 }
+
+// Generated games are short, so the tests below play the long ones.
+test "every number word is written and counted, in every puzzle" {
+  var referee = Referee(each(0..catalog.designs.size))
+  for number in 0..=numbers.largest {
+    referee.play(:write(number))
+    expect referee.model.state().numbers.has(number)
+  }
+}
+
+test "a loop is announced however long ago its state was seen" {
+  var referee = Referee(0)
+  for number in 20..=numbers.largest {
+    for _blank in 0..2 { referee.play(:write(number)) }
+  }
+
+  referee.take_step(:go_back(0))
+  expect referee.player.press("").contains("An eddy of 162 attempts")
+}
+
+test "attempts are remembered after a visit to another puzzle, and forgotten at a restart" {
+  var referee = Referee(each(0..catalog.designs.size))
+  visit: List<Step> = [:write(50), :next_puzzle, :write(50), :restart, :previous_puzzle]
+  for step in visit + [:go_back(0)] { referee.take_step(step) }
+  expect referee.player.press("").contains("A loop!")
+
+  referee.play(:restart)
+  referee.play(:write(50))
+  expect not referee.player.press("").contains("A loop!")
+}
+
+test "a win outlasts every key but a restart, and can then be won again" {
+  var referee = Referee(each(0..catalog.designs.size))
+  referee.win()
+  won = referee.model.signs()
+  steps: List<Step> = [
+    :begin_word(7),
+    :copy_counts(1),
+    :pad(0),
+    :down,
+    :pad(1),
+    :hint,
+    :next_puzzle,
+    :restart,
+    :previous_puzzle,
+    :write(7),
+    :previous_puzzle,
+  ]
+  for step in steps { referee.take_step(step) }
+  expect signs_on(referee.player.press("")) == won
+
+  referee.play(:restart)
+  expect not referee.player.press("").contains("●")
+  referee.win()
+}
+
+test "keys don't reach the puzzle while the game is asking whether to quit" {
+  expect screen_after("=" + escape + "=1six\r]\x12" + escape) == screen_after("=")
+}
