@@ -16,9 +16,11 @@ fn Player.new(size: (Int, Int) = (80, 24)) -> Player {
 }
 
 // Returns the text on the screen after these keys.
-fn Player.press(edit self, keys: Str) -> Text {
+fn Player.press(edit self, keys: Str) -> Text { @frame_after(keys).text() }
+
+fn Player.frame_after(edit self, keys: Str) -> tui.Frame {
   @session.send_keys(keys, uses_alt: false)
-  @session.render((edit provider) => with ui.View = edit provider { show(edit @app) }).text()
+  @session.render((edit provider) => with ui.View = edit provider { show(edit @app) })
 }
 
 fn screen_after(keys: Str) -> Text {
@@ -227,13 +229,13 @@ type Referee { player: Player, model: Model }
 fn Referee.new(level: Int) -> Referee {
   var referee = Referee { player: Player(), model: Model() }
   for _ in 0..level { referee.model.apply(:next_puzzle) }
-  check_screen(referee.player.press("]".repeat(level)), referee.model)
+  check_screen(referee.player.frame_after("]".repeat(level)), referee.model)
   referee
 }
 
 fn Referee.play(edit self, command: Command) {
   @model.apply(command)
-  check_screen(@player.press(keys_for(command)), @model)
+  check_screen(@player.frame_after(keys_for(command)), @model)
 }
 
 fn keys_for(command: Command) -> Text {
@@ -252,11 +254,51 @@ fn keys_for(command: Command) -> Text {
   }
 }
 
-fn check_screen(screen: Str, expected: Model) {
+fn check_screen(frame: tui.Frame, expected: Model) {
+  screen = frame.text()
   expect signs_on(screen) == expected.signs()
   check_counts(screen, expected)
   check_win(screen, expected)
   check_loop(screen, expected)
+  check_marks(frame, expected)
+}
+
+// The characters on the signs that have such a style.
+fn styled(frame: tui.Frame, has_style: fn(Style) -> Bool) -> Text {
+  lines = frame.text().lines()
+  var found = ""
+  for row, runs in frame.runs() {
+    if not lines[row].starts_with(" │") { continue }
+    for run in runs {
+      if has_style(run.style) { found += run.text }
+    }
+  }
+
+  found
+}
+
+fn check_marks(frame: tui.Frame, expected: Model) {
+  (says, has) = (expected.state().numbers, expected.counts())
+  blanks = expected.wording().blanks
+  selected = blanks[expected.selected]
+  letter = "{Char(selected.letter)}"
+  underlines = if expected.is_won() { 0 } else { has[expected.selected] }
+  expect styled(frame, style => style.underline).lower_ascii() == letter.repeat(underlines)
+
+  var wrong_words = ""
+  for blank, number in says {
+    if number == has[blank] { continue }
+
+    // An underlined letter has a color of its own.
+    word = english.numbers[number]
+    wrong_words += if blanks[blank].sign == selected.about {
+      word.replace(letter, "")
+    } else {
+      word
+    }
+  }
+
+  expect styled(frame, style => style.color == :red) == wrong_words
 }
 
 fn check_counts(screen: Str, expected: Model) {
@@ -347,10 +389,10 @@ fn Referee.win(edit self) {
 
 // The model can't solve a puzzle, so it's told which blank the hint chose.
 fn Referee.take_hint(edit self) {
-  screen = @player.press("?")
+  frame = @player.frame_after("?")
   @model.selected = @player.app.selected
   @model.typed.clear()
-  check_screen(screen, @model)
+  check_screen(frame, @model)
 }
 
 type PaddingKey = Int where 0 <= it < 7
