@@ -137,6 +137,11 @@ test "a puzzle waits as it was left, until it's restarted" {
   expect restarted.contains("three t's") and not restarted.contains("A loop!")
 }
 
+test "Page Up and Page Down change puzzle too" {
+  expect screen_after("=\x1b[5~") == screen_after("=[")
+    and screen_after("=\x1b[6~") == screen_after("=]")
+}
+
 test "padding goes on the sign that's being corrected" {
   screen = screen_after("]]]]]]1" + down + down + "2")
   expect screen.contains("The smug sign") and screen.contains("My tiresome rival")
@@ -258,8 +263,10 @@ fn check_screen(frame: tui.Frame, expected: Model) {
   screen = frame.text()
   expect signs_on(screen) == expected.signs()
   check_counts(screen, expected)
+  check_padding(screen, expected)
   check_win(screen, expected)
   check_loop(screen, expected)
+  check_attempt_list(screen, expected)
   check_marks(frame, expected)
 }
 
@@ -301,9 +308,16 @@ fn check_marks(frame: tui.Frame, expected: Model) {
   expect styled(frame, style => style.color == :red) == wrong_words
 }
 
+fn single_spaced(text: Str) -> Text { text.words().list().join(" ") }
+
+// The lines from the tables' heading on, as far as the side pane.
+fn table_lines(screen: Str) -> List<Text> {
+  (_, some(tables)) = screen.cut_text("says has") else panic("there are no tables")
+  tables.lines().map(line => single_spaced(line.cut_text("│").0))
+}
+
 fn check_counts(screen: Str, expected: Model) {
-  lines = screen.lines()
-  heading = lines.find_where(line => line.contains("says has")) else panic("there are no counts")
+  lines = table_lines(screen)
   (text, state, counts) = (expected.wording(), expected.state(), expected.counts())
   for index, blank in text.blanks {
     (says, has) = (state.numbers[index], counts[index])
@@ -311,13 +325,57 @@ fn check_counts(screen: Str, expected: Model) {
     row += "{Char(blank.letter)}'s"
     if text.signs.size > 1 { row += " on {Char("ABC"[blank.about])}" }
     row += " {says} {has} {if says == has { "✓" } else { "✗" }}"
-    expect lines[heading + 1 + index].words().list().join(" ").starts_with(row)
+    expect lines[1 + index].starts_with(row)
   }
+}
 
-  used = state.padding.count(place => place is not none)
-  expect lines[heading].contains(
-    if text.max_padding == 0 { "no padding" } else { "{used} of {text.max_padding} used" }
-  )
+fn check_padding(screen: Str, expected: Model) {
+  lines = table_lines(screen)
+  (text, padding) = (expected.wording(), expected.state().padding)
+  used = padding.count(place => place is not none)
+  expect lines[0]
+    == if padding.is_empty() { "no padding" } else { "padding: {used} of {text.max_padding} used" }
+
+  for index, word in text.padding_words {
+    sign = padding[index] else text.blanks[expected.selected].sign
+    var row = "{index + 1} ", added = ""
+    if padding[index] is not none {
+      row += if text.signs.size == 1 { "• " } else { "{Char("ABC"[sign])} " }
+    }
+
+    for blank in text.blanks {
+      letter = "{Char(blank.letter)}"
+      if blank.about == sign { added += letter.repeat(word.count(letter)) }
+    }
+
+    expect lines[1 + index].ends_with(row + if added.is_empty() { word } else { "{word} +{added}" })
+  }
+}
+
+fn check_attempt_list(screen: Str, expected: Model) {
+  // Only a row of the list has a digit and then a colon.
+  rows = screen.lines().filter(line => "0123456789".chars.any(digit => line.contains("{digit}:")))
+  history = expected.histories[expected.level]
+  expect rows.size == min(history.size, 7)
+  for index, row in rows {
+    attempt = history.size - rows.size + index
+    var entry = history[attempt].numbers.map(number => "{number}").join(" "), padding = ""
+    for word, place in history[attempt].padding {
+      sign = place else continue
+      padding += "{word + 1}"
+      if expected.wording().signs.size > 1 { padding += "{Char("ABC"[sign])}" }
+    }
+
+    if not padding.is_empty() { entry += " +{padding}" }
+    shown = row.cut_text("{attempt}:").1 else panic("attempt {attempt} isn't listed")
+
+    // A row that's wider than the pane is cut at the pane's edge, and says so.
+    if shown.strip_suffix("…│") is some(start) {
+      expect entry.strip_prefix(single_spaced(start)) is some(rest) and rest.size >= 2
+    } else {
+      expect single_spaced(shown.trim_suffix("│")) == entry
+    }
+  }
 }
 
 fn check_win(screen: Str, expected: Model) {
@@ -496,4 +554,15 @@ test "a win outlasts every key but a restart, and can then be won again" {
 
 test "keys don't reach the puzzle while the game is asking whether to quit" {
   expect screen_after("=" + escape + "=1six\r]\x12" + escape) == screen_after("=")
+}
+
+test "the widest attempts keep to the rules too" {
+  var referee = Referee(each(0..catalog.designs.size))
+  for blank in 0..referee.model.wording().blanks.size {
+    referee.select(blank)
+    referee.play(:write(77))
+  }
+
+  for word in 0..3 { referee.play(:pad(word)) }
+  expect referee.model.state().numbers.all(number => number == 77)
 }
