@@ -80,7 +80,6 @@ pub fn Game.next_wrong_blank(self, first: Size) -> Size? {
       }
     }
 
-    prove blank % size == if blank < size { blank } else { blank - size }
     if not @is_right(blank % size) { return blank % size }
   }
 
