@@ -25,3 +25,5 @@
   Padding appears in the list's order, whatever order it was added in.
 - Two puzzles offer no padding. Each of the others needs some.
 - A puzzle that's won can't be changed until it's restarted, which makes it unsolved again.
+- The side pane lists as many of the latest attempts as fit. A row that's too wide for it ends in an
+  ellipsis.
