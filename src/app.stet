@@ -89,12 +89,20 @@ pub fn App.next_unsolved(self) -> Size? {
   none
 }
 
-pub fn App.game(self) -> read Game { @games[@level] }
+pub fn App.game(self) -> read Game {
+  claim identical(result, @games[@level])
+
+  @games[@level]
+}
 
 pub fn App.blank(self) -> read Blank { @game().puzzle.wording.blanks[@selected] }
 
 // The number that Enter would write.
-pub fn App.typed_number(self) -> Number? { numbers.complete(@typed.trim_suffix("-")) }
+pub fn App.typed_number(self) -> Number? {
+  claim result == numbers.complete(@typed.strip_suffix("-") else @typed)
+
+  numbers.complete(@typed.trim_suffix("-"))
+}
 
 pub fn App.type_char(edit self, char: Char) {
   if @game().is_won() { return }
