@@ -566,3 +566,9 @@ test "the widest attempts keep to the rules too" {
   for word in 0..3 { referee.play(:pad(word)) }
   expect referee.model.state().numbers.all(number => number == 77)
 }
+
+test "attempts that differ only in their padding are told apart in the list" {
+  screen = screen_after("[[123" + "twenty\r".repeat(3) + "3")
+  expect screen.contains("That secret twin")
+  expect screen.contains("+1A2A3A") and screen.contains("+1A2A3B")
+}
