@@ -352,30 +352,51 @@ fn check_padding(screen: Str, expected: Model) {
   }
 }
 
-fn check_attempt_list(screen: Str, expected: Model) {
-  // Only a row of the list has a digit and then a colon.
-  rows = screen.lines().filter(line => "0123456789".chars.any(digit => line.contains("{digit}:")))
-  history = expected.histories[expected.level]
-  expect rows.size == min(history.size, 7)
-  for index, row in rows {
-    attempt = history.size - rows.size + index
-    var entry = history[attempt].numbers.map(number => "{number}").join(" "), padding = ""
-    for word, place in history[attempt].padding {
-      sign = place else continue
-      padding += "{word + 1}"
-      if expected.wording().signs.size > 1 { padding += "{Char("ABC"[sign])}" }
-    }
+// What's inside the side pane's border, a line at a time.
+fn pane_lines(screen: Str) -> List<Text> {
+  lines = screen.lines().map(line => line.char_list())
+  left = lines[1].find_last_where(char => char == '╭') else panic("there's no side pane")
+  lines[2..lines.size - 2].map(line => line[left + 1..line.size - 1].map(char => "{char}").join(""))
+}
 
-    if not padding.is_empty() { entry += " +{padding}" }
-    shown = row.cut_text("{attempt}:").1 else panic("attempt {attempt} isn't listed")
-
-    // A row that's wider than the pane is cut at the pane's edge, and says so.
-    if shown.strip_suffix("…│") is some(start) {
-      expect entry.strip_prefix(single_spaced(start)) is some(rest) and rest.size >= 2
-    } else {
-      expect single_spaced(shown.trim_suffix("│")) == entry
-    }
+fn listed_padding(expected: Model, attempt: Int) -> Text {
+  var keys = ""
+  for word, place in expected.histories[expected.level][attempt].padding {
+    sign = place else continue
+    keys += "{word + 1}"
+    if expected.wording().signs.size > 1 { keys += "{Char("ABC"[sign])}" }
   }
+
+  if keys.is_empty() { "" } else { " +{keys}" }
+}
+
+fn check_attempt_list(screen: Str, expected: Model) {
+  pane = pane_lines(screen)
+  letters = expected.wording().blanks.map(blank => "{Char(blank.letter)}").join(" ")
+  heading = pane.find_where(line => single_spaced(line) == letters) else panic("there's no heading")
+  rows = pane[heading + 1..].filter(line => not line.is_blank())
+
+  // Every attempt that's listed is there in full, however many lines it takes.
+  history = expected.histories[expected.level]
+  first = history.size - rows.count(row => row.contains(":"))
+  var entries = List<Text>()
+  for attempt in first..history.size {
+    written = history[attempt].numbers.map(number => "{number}").join(" ")
+    entries.push("{attempt}: {written}{listed_padding(expected, attempt)}")
+  }
+
+  without_bracket = rows.map(row => row.trim_prefix("╭▸").trim_prefix("│").trim_prefix("╰─"))
+  expect single_spaced(without_bracket.join(" ")) == entries.join(" ")
+
+  // An older one is left out only if it wouldn't fit.
+  if first > 0 {
+    width = pane[heading].trim_end().size + listed_padding(expected, first - 1).size
+    lines_needed = if width <= pane[heading].size { 1 } else { 2 }
+    expect heading + 1 + rows.size + lines_needed > pane.size
+  }
+
+  // The smallest window has seven lines for the list.
+  expect pane.size - heading - 1 >= 7
 }
 
 fn check_win(screen: Str, expected: Model) {
@@ -571,4 +592,21 @@ test "attempts that differ only in their padding are told apart in the list" {
   screen = screen_after("[[123" + "twenty\r".repeat(3) + "3")
   expect screen.contains("That secret twin")
   expect screen.contains("+1A2A3A") and screen.contains("+1A2A3B")
+}
+
+test "an attempt of any width is listed in full" {
+  var referee = Referee(each(0..catalog.designs.size))
+  text = referee.model.wording()
+  for word in 0..each(0..=text.max_padding) { referee.play(:pad(word)) }
+
+  // The first pass widens each column in turn, and the second widens the attempts' own numbers.
+  for number in [77, 20] {
+    for blank in 0..text.blanks.size {
+      referee.select(blank)
+      referee.play(:write(number))
+    }
+  }
+
+  referee.take_step(:go_back(0))
+  expect referee.model.repeated_attempt() == 0
 }
