@@ -25,5 +25,5 @@
   Padding appears in the list's order, whatever order it was added in.
 - Two puzzles offer no padding. Each of the others needs some.
 - A puzzle that's won can't be changed until it's restarted, which makes it unsolved again.
-- The side pane lists as many of the latest attempts as fit. A row that's too wide for it ends in an
-  ellipsis.
+- The side pane lists as many of the latest attempts as fit. Padding that won't fit beside an
+  attempt's numbers goes on the next line.

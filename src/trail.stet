@@ -1,7 +1,7 @@
 // The side pane. Attempts float down a stream while they're new, and circle an eddy when they
 // repeat.
 import extra/term_ui as ui
-import extra/tui { Frame, Style }
+import extra/tui { Frame, Run, Style }
 import ./game { Game }
 import ./water { Point }
 import ./wording { Version, sign_name }
@@ -34,7 +34,7 @@ pub fn show(game: Game) {
         ui.spacer()
       })
 
-      if rows > side + 2 { attempt_list(game, rows - side - 2) }
+      if rows > side + 2 { attempt_list(game, columns, rows - side - 2) }
     })
   })
 
@@ -73,9 +73,9 @@ fn draw_picture(edit frame: Frame, game: Game, elapsed: Duration) {
 }
 
 // Lists as many of the latest attempts as there's room for, with a bracket around a loop.
-fn attempt_list(game: Game, room: Size) {
+fn attempt_list(game: Game, columns: Size, rows: Size) {
   latest = game.earlier.size
-  versions = game.earlier.last_items(room - 1) + [game.current]
+  versions = game.earlier.last_items(rows - 1) + [game.current]
   blanks = game.puzzle.wording.blanks
   widths = List.filled_by(blanks.size, blank => {
     if versions.any(version => version.numbers[blank] >= 10) { 3 } else { 2 }
@@ -89,17 +89,28 @@ fn attempt_list(game: Game, room: Size) {
   ui.label(heading, style: Style { dim: true })
 
   start = game.loop_start()
-  for index, version in versions {
+  var lines = List<Run>()
+  for index, version in reverse versions {
     attempt = latest + 1 - versions.size + index
     bracket = if start is some(first) { bracket_at(attempt, first, latest) } else { none }
     var line = (bracket else "  ") + "{attempt}:".pad_start(label_width)
     for blank, number in version.numbers { line += "{number}".pad_start(widths[blank]) }
-    line += padding_note(version, game.puzzle.wording.signs.size)
-    ui.label(
-      line,
-      style: if bracket is none { Style { dim: attempt != latest } } else { loop_style },
-    )
+
+    // Padding that won't fit beside the numbers goes below them.
+    note = padding_note(version, game.puzzle.wording.signs.size)
+    margin = if bracket is none or attempt == latest { " " } else { "│" }
+    entry: List<Text> = if heading.size + note.size <= columns or note.is_empty() {
+      [line + note]
+    } else {
+      [line, margin + note.pad_start(heading.size - 1)]
+    }
+
+    if lines.size + entry.size > rows { break }
+    style = if bracket is none { Style { dim: attempt != latest } } else { loop_style }
+    lines = entry.map(text => Run { text, style }) + lines
   }
+
+  for line in lines { ui.label(line.text, style: line.style) }
 }
 
 fn bracket_at(attempt: Int, first: Int, last: Int) -> Str? {
