@@ -610,3 +610,11 @@ test "an attempt of any width is listed in full" {
   referee.take_step(:go_back(0))
   expect referee.model.repeated_attempt() == 0
 }
+
+test "a hint is shown in a window that's a little taller than it has to be" {
+  var player = Player((80, 28))
+  _ = player.press("[[" + up + "2")
+  for blank in 0..6 { player.write(blank, 77) }
+  screen = player.press("11?")
+  expect screen.contains("A loop!") and screen.contains("Hint:")
+}
