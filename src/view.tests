@@ -618,3 +618,44 @@ test "a hint is shown in a window that's a little taller than it has to be" {
   screen = player.press("11?")
   expect screen.contains("A loop!") and screen.contains("Hint:")
 }
+
+test "nothing is cut off in a window of 80 by 24 or more" {
+  set_time_limit(120s)
+  var player = Player()
+  _ = player.press("]".repeat(each(0..catalog.designs.size)))
+  text = player.app.game().puzzle.wording
+  for blank in 0..text.blanks.size { player.write(blank, 77) }
+
+  // The longest padding words go on the last sign, on the first, or on several.
+  (before, between) = each(("", ""), (down, ""), ("", up + up))
+  while player.app.selected != text.blanks.size - 1 { _ = player.press(down) }
+  longest_first = List
+    .filled_by(text.padding_words.size, word => word)
+    .sorted_by(word => -text.padding_words[word].size)
+  _ = player.press(before)
+  for word in longest_first.first_items(text.max_padding) {
+    _ = player.press("{word + 1}{between}")
+  }
+
+  // The puzzle's advice is showing, and then a loop with its own advice, a hint or a refusal.
+  player.check_windows()
+  for number in [90, 77] { player.write(0, number) }
+  for keys in ["", "?", "q\r", "9", "123456"] {
+    _ = player.press(keys)
+    player.check_windows()
+  }
+}
+
+fn Player.check_windows(edit self) {
+  message = if @app.notice.is_empty() { advice(@app) } else { @app.notice }
+  for columns in [80, 83, 132] {
+    for rows in 24..=40 {
+      @session.resize((columns, rows))
+      screen = @press("")
+      expect table_lines(screen).join(" ").contains(message)
+
+      // This is how any element ends that has no room for all of its content.
+      expect not screen.contains("…")
+    }
+  }
+}
