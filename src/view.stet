@@ -89,8 +89,9 @@ fn header(app: App) {
 }
 
 fn play_area(app: App, rows: Size) {
-  // With its margins, a sign takes about six rows, and the rest of the screen sixteen.
-  is_roomy = rows >= 16 + 6 * app.game().puzzle.wording.signs.size
+  // With its margins, a sign of three lines takes seven rows, and the rest of the screen fifteen.
+  // Only a puzzle with one sign has longer ones, and it has rows to spare.
+  is_roomy = rows >= 15 + 7 * app.game().puzzle.wording.signs.size
   ui.column(width: :fill, height: :fill, gap: if is_roomy { 1 } else { 0 }, () => {
     board.signs(app, is_roomy)
     if app.game().is_won() { ui.label("") } else { board.prompt(app) }
