@@ -659,3 +659,12 @@ fn Player.check_windows(edit self) {
     }
   }
 }
+
+test "the words near a large count aren't cut short" {
+  screen = screen_after("[34" + "seventeen\r".repeat(3) + down)
+  expect screen.contains("› e's         17  21") and not screen.contains("twenty-t ")
+}
+
+test "the end of a long word is shown as it's typed" {
+  expect screen_after("a".repeat(60) + "xyz").contains("xyz")
+}
