@@ -268,6 +268,27 @@ fn check_screen(frame: tui.Frame, expected: Model) {
   check_loop(screen, expected)
   check_attempt_list(screen, expected)
   check_marks(frame, expected)
+  if not expected.is_won() { check_prompt(frame, expected) }
+}
+
+// The columns between the prompt's mark and the side pane, in a window that has 80.
+const prompt_room = 47
+
+fn check_prompt(frame: tui.Frame, expected: Model) {
+  (column, row) = frame.cursor else panic("the cursor is hidden")
+  line = frame.text().lines()[row].cut_text("│").0.trim()
+  if expected.typed.is_empty() {
+    count = expected.counts()[expected.selected]
+    choices = [2, 1].map(reach => english.numbers[max(count - reach, 0)..=count + reach].join(" "))
+    nearby = choices.first_where(words => words.size < prompt_room) else panic("no words fit")
+    expect line == "›  {nearby}" and column == 3
+    return
+  }
+
+  // The cursor needs a column too.
+  shown = expected.typed.last_bytes(prompt_room - 1)
+  completed = english.numbers.first_where(word => word.starts_with(expected.typed))
+  expect line == "› {completed else shown}" and column == 3 + shown.size
 }
 
 // The characters on the signs that have such a style.
@@ -667,4 +688,12 @@ test "the words near a large count aren't cut short" {
 
 test "the end of a long word is shown as it's typed" {
   expect screen_after("a".repeat(60) + "xyz").contains("xyz")
+}
+
+test "a word of any length can be seen as it's typed and erased" {
+  var referee = Referee(0)
+  for char in "seventeen".repeat(10).chars { referee.play(:type_letters("{char}")) }
+  while referee.model.typed != "seven" { referee.play(:erase) }
+  referee.play(:enter)
+  expect referee.model.state().numbers == [5, 7]
 }
