@@ -25,5 +25,7 @@
   Padding appears in the list's order, whatever order it was added in.
 - Two puzzles offer no padding. Each of the others needs some.
 - A puzzle that's won can't be changed until it's restarted, which makes it unsolved again.
+- Until a word is typed, the prompt spells the count and two numbers on each side of it, or one if
+  two won't fit. A typed word that's too long for the line shows its end.
 - The side pane lists as many of the latest attempts as fit. Padding that won't fit beside an
   attempt's numbers goes on the next line.

@@ -66,26 +66,41 @@ fn sign_panel(app: App, sign: Size, is_roomy: Bool) {
 // Shows what has been typed and how Enter would finish it. Until then, it shows the words for the
 // numbers near the count.
 pub fn prompt(app: App) {
-  var runs: List<Run> = [Run { text: "› ", style: Style { bold: true } }]
-  if app.typed.is_empty() {
-    count = app.game().count(app.selected)
-    for nearby in count - 2..=count + 2 {
-      number = Number.of(nearby) else continue
-      runs += marked(" {numbers.word(number)}", app.blank().letter, muted)
+  ui.canvas(height: :fixed(1), (edit frame) => {
+    // The mark takes two columns, and the cursor one.
+    room = max(frame.columns - 3, 0)
+    shown = app.typed.last_bytes(room)
+    var runs: List<Run> = [Run { text: "› ", style: Style { bold: true } }]
+    if app.typed.is_empty() {
+      nearby = nearby_words(app.game().count(app.selected), room)
+      runs += marked(" {nearby}", app.blank().letter, muted)
+    } else if app.typed_number() is some(number) {
+      runs.push(Run { text: shown, style: Style { bold: true } })
+      if numbers.word(number).strip_prefix(app.typed) is some(rest) {
+        runs.push(Run { text: rest, style: muted })
+      }
+    } else {
+      runs.push(Run { text: shown, style: verdict_style(false) })
     }
-  } else if app.typed_number() is some(number) {
-    runs.push(Run { text: app.typed, style: Style { bold: true } })
-    if numbers.word(number).strip_prefix(app.typed) is some(rest) {
-      runs.push(Run { text: rest, style: muted })
-    }
-  } else {
-    runs.push(Run { text: app.typed, style: verdict_style(false) })
+
+    frame.put_row(0, 0, runs)
+    frame.cursor = (2 + shown.size, 0)
+  })
+}
+
+// The count's word with two on each side of it, or with one if there isn't room for two.
+fn nearby_words(count: Size, room: Int) -> Text {
+  words = words_between(count - 2, count + 2)
+  if words.size <= room { words } else { words_between(count - 1, count + 1) }
+}
+
+fn words_between(low: Int, high: Int) -> Text {
+  var words = List<Text>()
+  for nearby in low..=high {
+    if Number.of(nearby) is some(number) { words.push(numbers.word(number)) }
   }
 
-  ui.canvas(height: :fixed(1), (edit frame) => {
-    frame.put_row(0, 0, runs)
-    frame.cursor = (2 + app.typed.size, 0)
-  })
+  words.join(" ")
 }
 
 pub fn tables(app: App) {
