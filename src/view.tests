@@ -87,6 +87,11 @@ test "a player who has won with no room left isn't told to drop a word" {
   expect screen.contains("It's true already")
 }
 
+test "nor is a player who has won told to spell a number out" {
+  screen = screen_after("five\rfour\r1" + "7")
+  expect screen.contains("Every word is true") and screen.contains("It's true already")
+}
+
 test "Esc drops a word, and then asks before quitting" {
   var player = Player()
   expect not player.press("fi" + escape).contains("Quit?") and player.app.typed.is_empty()
