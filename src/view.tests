@@ -599,6 +599,18 @@ test "a win outlasts every key but a restart, and can then be won again" {
   referee.win()
 }
 
+test "no key asks a player who has won to make a move" {
+  var player = Player()
+  _ = player.press("]".repeat(each(0..catalog.designs.size)))
+  player.solve()
+  won = player.app
+  for key in ' '..='~' {
+    player.app = won
+    _ = player.press("{Char(u8(key))}")
+    expect player.app.notice is "" | "It's true already, so leave it be."
+  }
+}
+
 test "keys don't reach the puzzle while the game is asking whether to quit" {
   expect screen_after("=" + escape + "=1six\r]\x12" + escape) == screen_after("=")
 }
