@@ -147,6 +147,7 @@ pub fn App.copy_count(edit self) {
 }
 
 pub fn App.toggle_padding(edit self, word: Size) {
+  if @game().is_won() { return @explain(:already_won) }
   if word >= @game().current.padding.size {
     @notice = "There's no padding word {word + 1}. Spell numbers out."
     return
