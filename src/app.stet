@@ -147,6 +147,21 @@ pub fn App.copy_count(edit self) {
 }
 
 pub fn App.toggle_padding(edit self, word: Size) {
+  // The word goes on the sign that the selected number is written on, or comes off it. Only a win,
+  // a word that isn't listed or a lack of room can stop that.
+  spec was = (old @games)[old @level]
+  spec before = was.current.padding
+  spec wanted = was.puzzle.wording.blanks[old @selected].sign
+  spec has_room = before.size - before.count_of(none) < was.puzzle.wording.max_padding
+  claim @level == old @level and @selected == old @selected
+  claim if not was.is_won() and word < before.size and (before[word] is not none or has_room) {
+    @game().current.numbers == was.current.numbers
+      and @game().current.padding
+        == before.with_item_at(word, if before[word] == wanted { none } else { wanted })
+  } else {
+    identical(@games, old @games)
+  }
+
   if @game().is_won() { return @explain(:already_won) }
   if word >= @game().current.padding.size {
     @notice = "There's no padding word {word + 1}. Spell numbers out."
