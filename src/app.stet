@@ -57,6 +57,10 @@ spec fn has_written(before: App, after: App, number: Int) -> Bool {
 }
 
 pub fn App.new() -> App {
+  claim every game in result.games {
+    game.current == game.puzzle.start and game.earlier.is_empty()
+  }
+
   var app = App { games: List.filled_by(catalog.designs.size, level => Game(catalog.issue(level))) }
   app.open(0)
   app
@@ -70,7 +74,11 @@ fn App.open(edit self, level: Size) {
   @selected = @games[level].next_wrong_blank(0) else 0
 }
 
-pub fn App.move_level(edit self, step: Int) { @open((@level + step).floor_mod(@games.size)) }
+pub fn App.move_level(edit self, step: Int) {
+  claim @level == (old @level + step).floor_mod(@games.size)
+
+  @open((@level + step).floor_mod(@games.size))
+}
 
 pub fn App.restart(edit self) {
   claim @level == old @level and @game().current == @game().puzzle.start
@@ -82,7 +90,17 @@ pub fn App.restart(edit self) {
 
 // Looks from this level onward, and then from the first.
 pub fn App.next_unsolved(self) -> Size? {
+  // The player is never told that they've finished while a puzzle is left.
+  claim (result is none) == every game in @games { game.puzzle.wording.tells_truth(game.current) }
+  claim if result is some(level) { level < @games.size and not @games[level].is_won() }
+
   for level in @level..@level + @games.size {
+    invariant every seen, game in @games {
+      if @level <= seen < level or seen + @games.size < level {
+        game.puzzle.wording.tells_truth(game.current)
+      }
+    }
+
     if not @games[level % @games.size].is_won() { return level % @games.size }
   }
 
@@ -121,6 +139,9 @@ pub fn App.back_out(edit self) {
 }
 
 pub fn App.move_selection(edit self, step: Int) {
+  claim @level == old @level
+  claim @selected == (old @selected + step).floor_mod(@game().current.numbers.size)
+
   @typed.clear()
   @selected = (@selected + step).floor_mod(@game().current.numbers.size)
 }
