@@ -267,13 +267,23 @@ fn keys_for(command: Command) -> Text {
 fn check_screen(frame: tui.Frame, expected: Model) {
   screen = frame.text()
   expect signs_on(screen) == expected.signs()
+  check_sign_names(screen, expected)
   check_counts(screen, expected)
   check_padding(screen, expected)
   check_win(screen, expected)
   check_loop(screen, expected)
   check_attempt_list(screen, expected)
+  check_picture(screen, expected)
   check_marks(frame, expected)
   if not expected.is_won() { check_prompt(frame, expected) }
+}
+
+// The tables name signs by these letters.
+fn check_sign_names(screen: Str, expected: Model) {
+  tops = screen.lines().filter(line => line.starts_with(" ╭"))
+  for sign, top in tops {
+    expect top.starts_with(if tops.size == 1 { " ╭─" } else { " ╭ Sign {Char("ABC"[sign])} ─" })
+  }
 }
 
 // The columns between the prompt's mark and the side pane, in a window that has 80.
@@ -317,6 +327,9 @@ fn check_marks(frame: tui.Frame, expected: Model) {
   letter = "{Char(selected.letter)}"
   underlines = if expected.is_won() { 0 } else { has[expected.selected] }
   expect styled(frame, style => style.underline).lower_ascii() == letter.repeat(underlines)
+
+  highlighted: Text = if expected.is_won() { "" } else { english.numbers[says[expected.selected]] }
+  expect styled(frame, style => style.reverse) == highlighted
 
   var wrong_words = ""
   for blank, number in says {
@@ -414,6 +427,15 @@ fn check_attempt_list(screen: Str, expected: Model) {
   without_bracket = rows.map(row => row.trim_prefix("╭▸").trim_prefix("│").trim_prefix("╰─"))
   expect single_spaced(without_bracket.join(" ")) == entries.join(" ")
 
+  // The bracket takes in the loop's attempts, and no others.
+  start = expected.repeated_attempt() else history.size
+  for index, row in rows.filter(line => line.contains(":")) {
+    attempt = first + index
+    expect row.starts_with("  ") == (attempt < start)
+    expect row.starts_with("╭▸") == (attempt == start)
+    expect row.starts_with("╰─") == (start < attempt and attempt == expected.attempts())
+  }
+
   // An older one is left out only if it wouldn't fit.
   if first > 0 {
     width = pane[heading].trim_end().size + listed_padding(expected, first - 1).size
@@ -423,6 +445,25 @@ fn check_attempt_list(screen: Str, expected: Model) {
 
   // The smallest window has seven lines for the list.
   expect pane.size - heading - 1 >= 7
+}
+
+// The height of the side pane's picture, in a window of 80 by 24.
+const picture_rows = 11
+
+fn check_picture(screen: Str, expected: Model) {
+  picture = pane_lines(screen)[..picture_rows].join(" ")
+  digits = picture.char_list().map(char => if char.is_digit() { "{char}" } else { " " }).join("")
+  afloat = digits.words().filter_map(label => label.to_int()).sorted()
+  latest = expected.attempts()
+  first: Int = if expected.is_won() {
+    latest
+  } else {
+    expected.repeated_attempt() else max(latest - 4, 0)
+  }
+
+  // An eddy has room for twelve labels, and one of them names both ends of the loop.
+  expect afloat.first() == first and afloat.last() == latest
+  expect afloat.size == min(latest - first, 12) + 1 and Set.of(afloat).size == afloat.size
 }
 
 fn check_win(screen: Str, expected: Model) {
