@@ -1,3 +1,4 @@
+import ./catalog
 import ./samples { notice, pair }
 
 type LetterChoice = Int where 0 <= it < 10
@@ -28,6 +29,34 @@ test "it agrees with trying every number" (
     some(found) => expect text.is_true(found) and found.padding == padding
     none => expect not has_true_version(text, padding)
   }
+}
+
+// Six blanks are too many to try every number, so this adds letters until a version is true.
+test "it finds a true version on full-size signs that are known to have one" (drawn: [Number; 6]) {
+  for design in catalog.designs {
+    var text = design.wording
+    var planted = Version {
+      numbers: drawn[..text.blanks.size],
+      padding: List.filled(text.padding_words.size, none),
+    }
+
+    while find_understated(text, planted) is some(blank) { planted.numbers[blank] += 1 }
+    for index, blank in design.wording.blanks {
+      missing = planted.numbers[index] - text.count(planted, blank)
+      text.signs[blank.about].closing += "{Char(blank.letter)}".repeat(missing)
+    }
+
+    expect text.is_true(planted)
+    expect solve_with(text, planted.padding) is some(found) and text.is_true(found)
+  }
+}
+
+fn find_understated(text: Wording, version: Version) -> Size? {
+  for index, blank in text.blanks {
+    if version.numbers[index] < text.count(version, blank) { return index }
+  }
+
+  none
 }
 
 test "it pads no more than it has to" {

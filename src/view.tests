@@ -187,15 +187,31 @@ test "a screen of any size can be drawn" (columns: u8, rows: u8) {
   for keys in ["", "=======", "=1", "[[[1twen"] { _ = player.press(keys) }
 }
 
+fn Player.follow_hints(edit self) {
+  for _ in 0..12 {
+    (_, some(hint)) = @press("?").cut_text("Hint: ") else break
+    [verb, what, ..] = hint.words().list() else panic("the hint is too short")
+    _ = @press(if verb == "write" { "{what.trim_chars("\"")}\r" } else { what })
+  }
+}
+
 test "doing what each hint says on the screen wins" {
   var player = Player()
   _ = player.press("]".repeat(each(0..catalog.designs.size)) + "3" + up + "4")
-  for _ in 0..12 {
-    (_, some(hint)) = player.press("?").cut_text("Hint: ") else break
-    [verb, what, ..] = hint.words().list() else panic("the hint is too short")
-    _ = player.press(if verb == "write" { "{what.trim_chars("\"")}\r" } else { what })
-  }
+  player.follow_hints()
+  expect player.app.game().is_won()
+}
 
+test "hints win with any padding word on any sign" {
+  var player = Player()
+  _ = player.press("]".repeat(each(0..catalog.designs.size)))
+  sign = each(0..player.app.game().puzzle.wording.signs.size)
+  while player.app.blank().sign != sign { _ = player.press(down) }
+  key = "{each(1..=6)}"
+
+  // From another sign, the key would move the word and not drop it.
+  if player.press("{key}?").contains("to drop") { expect player.app.blank().sign == sign }
+  player.follow_hints()
   expect player.app.game().is_won()
 }
 
