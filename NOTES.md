@@ -3,6 +3,11 @@
 ## Open questions
 - Should progress be kept between runs? SPEC.md doesn't ask for it, so the game touches no files,
   and every puzzle is open from the start.
+- Should quitting take more than Esc and y? A player who presses Esc by mistake and types "forty" or
+  "thirty" quits and loses their progress, and so does one who presses Alt-Y. A key that's in no
+  number word would be safer, but less familiar.
+- Should a hint lead to the nearest true version? It keeps padding that can work, but then leads to
+  the first true version that the solver finds, even if the player is closer to another.
 
 ## Rules that must always hold
 1. A count includes every letter on the sign: the fixed words, my number words, my padding and the
@@ -17,6 +22,8 @@
 ## Other rules
 - Number words run from zero to ninety-nine. After "one" the letter has no plural, so that sign has
   one s fewer.
+- A space is typed as a hyphen, and one at the end is ignored, so "twenty-" writes twenty. Pasted
+  text is ignored.
 - An attempt is one change to the signs: a number written, or a padding word added, moved or
   dropped. Writing the number that's already there isn't one, and nor is a word that's half typed.
 - Adding a padding word and dropping it again is a loop, since the earlier state has returned.

@@ -32,38 +32,45 @@ To see an eddy, press `=` seven times on the first sign.
 - A count is the number of times that its letter appears in that text, in either case. It adds up
   the fixed words, the padding, the number words, the letters being named and each plural's s.
 - A number is judged right exactly when it equals its count, and a puzzle is won exactly when all
-  of its numbers are right. No puzzle begins won.
+  of its numbers are right.
 - Until the win, any number from zero to ninety-nine can replace a different one, and the other
   numbers and the padding stay as they were. Entering a word writes the smallest number whose word
-  begins that way, and copying a count writes that count, both in the selected blank.
+  begins that way, leaving aside a final space or hyphen. Copying a count writes that count. Both go
+  in the selected blank.
 - Until the win, a padding word can always be moved or dropped, and can be added exactly when
-  there's room. The numbers and the other words stay as they were. The signs only ever hold padding
-  from the puzzle's list, and no more of it than the puzzle allows.
+  there's room. It goes on the sign that has the selected number, and the numbers and the other
+  words stay as they were. The signs only ever hold padding from the puzzle's list, and no more of
+  it than the puzzle allows.
 - A move that changes the signs adds exactly one attempt to the history, and a refused move changes
   nothing. Only a restart forgets attempts or undoes a win, and it goes back to the signs as issued.
 - A loop is found exactly when the numbers and the padding equal those of an earlier attempt, and
   it's measured from the latest of those.
 - No command changes a puzzle other than the open one. Typing, choosing a number, taking a hint and
   going to another puzzle change none.
+- Choosing a number or a puzzle steps through them in order, and wraps around. The search for an
+  unsolved puzzle finds one unless all are won.
 
 The proofs take the spelling of a number word as given. They begin at the commands, after a key has
-been read, and stop before anything is drawn. They're about calls that return, so they don't rule
-out a panic.
+been read and a word has been typed, and stop before anything is drawn. They're about calls that
+return, so they don't rule out a panic.
 
 ## What's checked as it runs
-- Every puzzle has a true version that keeps to its padding rules. The solver's answer is checked
-  each time that a puzzle is issued, and it's proved that no puzzle can exist without one. If a
-  puzzle can't be issued, the game doesn't start.
+- Every puzzle has a true version that keeps to its padding rules, and none begins won. Both are
+  checked each time that a puzzle is issued, and it's proved that no puzzle can exist without them.
+  If a puzzle can't be issued, the game doesn't start.
 
 ## What's only tested
 - The spelling of all hundred number words, against a list that's written out in full.
 - The keys and the screen, at 80 by 24. Generated games are played on both the program and a plain
   model, with restarts, changes of puzzle and play after a win. After each command they have to
-  agree on the signs, counts, ticks, underlines, padding, listed attempts, loops and wins. Longer
-  games write every number in every puzzle, and close a loop of 162 attempts.
+  agree on the signs, counts, ticks, underlines, selection, prompt, padding, listed and drawn
+  attempts, loops and wins. Longer games write every number in every puzzle, and close a loop of 162
+  attempts.
+- That the longest signs and their messages aren't cut off, at 24 to 40 rows and three widths.
 - That all eleven puzzles are issued, lead into an eddy, can be won from the keyboard, and never
   need a number above ninety-nine. None has an accented letter or a repeated padding word.
-- The solver, against trying every number on small signs, and that hints lead to a win.
+- The solver, against trying every number on small signs, and on full-size ones that are known to
+  have a true version. Also that hints lead to a win.
 
 ## The code
 The rules are in src/wording.stet (signs and counts), src/puzzle.stet and src/game.stet. The puzzles

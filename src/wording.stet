@@ -33,7 +33,8 @@ pub fn Wording.fits(self, version: Version) -> Bool {
 }
 
 // The spec functions here say what a sign reads and when it's true. The code below is proved
-// against them, so they share nothing with it but `numbers.word`, which is tested for every number.
+// against them, so they share nothing with it but `fits`, which only compares sizes, and
+// `numbers.word`, which is tested for every number.
 
 pub spec fn Wording.sign_text(self, version: Version, sign: Size) -> [u8] {
   require @fits(version) and sign < @signs.size
