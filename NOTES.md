@@ -1,14 +1,5 @@
 # Notes
 
-## Open questions
-- Should progress be kept between runs? SPEC.md doesn't ask for it, so the game touches no files,
-  and every puzzle is open from the start.
-- Should quitting take more than Esc and y? A player who presses Esc by mistake and types "forty" or
-  "thirty" quits and loses their progress, and so does one who presses Alt-Y. A key that's in no
-  number word would be safer, but less familiar.
-- Should a hint lead to the nearest true version? It keeps padding that can work, but then leads to
-  the first true version that the solver finds, even if the player is closer to another.
-
 ## Rules that must always hold
 1. A count includes every letter on the sign: the fixed words, my number words, my padding and the
    letters being named, in either case.
@@ -18,6 +9,7 @@
 4. A loop is announced when, and only when, I'm back at exactly an earlier state: the same numbers,
    and the same padding on the same signs.
 5. I can only pad with words from the puzzle's list, and with no more of them than it allows.
+6. If I follow each hint, I win in the fewest attempts that are possible from where I stood.
 
 ## Other rules
 - Number words run from zero to ninety-nine. After "one" the letter has no plural, so that sign has
@@ -32,6 +24,10 @@
   Padding appears in the list's order, whatever order it was added in.
 - Two puzzles offer no padding. Each of the others needs some.
 - A puzzle that's won can't be changed until it's restarted, which makes it unsolved again.
+- A hint names one attempt that begins a shortest way to any true version, whatever its padding. It
+  selects the place from which to follow it, and can be followed at once, so it never adds a word
+  when there's no room. The same signs always get the same hint, and asking isn't an attempt.
+- Progress isn't kept between runs. The game touches no files, and the offer to quit warns of that.
 - Until a word is typed, the prompt spells the count and two numbers on each side of it, or one if
   two won't fit. A typed word that's too long for the line shows its end.
 - The side pane lists as many of the latest attempts as fit. Padding that won't fit beside an
