@@ -101,6 +101,14 @@ test "Esc drops a word, and then asks before quitting" {
   expect player.session.has_quit()
 }
 
+test "a number word after a stray Esc goes on the sign" {
+  (word, phrase) = each(("forty", "forty t's"), ("one", "one t"))
+  var player = Player()
+  screen = player.press("{escape}{word}\r")
+  expect not player.session.has_quit() and not screen.contains("Quit?")
+  expect signs_on(screen) == ["This notice contains five e's and {phrase}."]
+}
+
 fn Player.write(edit self, blank: Size, number: numbers.Number) {
   while @app.selected != blank { _ = @press(down) }
   _ = @press("{numbers.word(number)}\r")
