@@ -17,11 +17,18 @@ pub type Command =
   | previous_puzzle
   | next_puzzle
   | restart
+  | escape
 
 pub data State { numbers: List<Int>, padding: List<Size?> }
 
 // Each history has every state that its puzzle has shown, and ends with the present one.
-pub data Model { histories: List<List<State>>, level: Int = 0, selected: Int = 0, typed: Text = "" }
+pub data Model {
+  histories: List<List<State>>,
+  level: Int = 0,
+  selected: Int = 0,
+  typed: Text = "",
+  is_offering_quit: Bool = false,
+}
 
 pub fn Model.new() -> Model {
   var model = Model {
@@ -86,7 +93,9 @@ pub fn Model.repeated_attempt(self) -> Size? {
 
 pub fn Model.apply(edit self, command: Command) {
   typed = replace(edit @typed, "")
+  @is_offering_quit = command is :escape and typed.is_empty() and not @is_offering_quit
   match command {
+    :escape => {}
     :type_letters(letters) => if not @is_won() { @typed = typed + letters }
     :erase => if not typed.is_empty() { @typed = typed[..typed.size - 1] }
     :write(number) => @enter(typed + english.numbers[number])

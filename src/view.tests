@@ -270,6 +270,7 @@ fn Referee.new(level: Int) -> Referee {
 fn Referee.play(edit self, command: Command) {
   @model.apply(command)
   check_screen(@player.frame_after(keys_for(command)), @model)
+  expect not @player.session.has_quit()
 }
 
 fn keys_for(command: Command) -> Text {
@@ -285,11 +286,16 @@ fn keys_for(command: Command) -> Text {
     :previous_puzzle => "["
     :next_puzzle => "]"
     :restart => "\x12"
+    :escape => escape
   }
 }
 
 fn check_screen(frame: tui.Frame, expected: Model) {
   screen = frame.text()
+  expect screen.contains("Quit?") == expected.is_offering_quit
+
+  // The offer covers part of the screen, so the rest is checked once it has closed.
+  if expected.is_offering_quit { return }
   expect signs_on(screen) == expected.signs()
   check_sign_names(screen, expected)
   check_counts(screen, expected)
@@ -562,6 +568,7 @@ fn Referee.take_hint(edit self) {
   frame = @player.frame_after("?")
   @model.selected = @player.app.selected
   @model.typed.clear()
+  @model.is_offering_quit = false
   check_screen(frame, @model)
 }
 
@@ -582,6 +589,7 @@ type Step =
   | restart
   | previous_puzzle
   | next_puzzle
+  | escape
 
 fn Referee.take_step(edit self, step: Step) {
   match step {
@@ -598,6 +606,7 @@ fn Referee.take_step(edit self, step: Step) {
     :restart => @play(:restart)
     :previous_puzzle => @play(:previous_puzzle)
     :next_puzzle => @play(:next_puzzle)
+    :escape => @play(:escape)
   }
 }
 
@@ -676,8 +685,34 @@ test "no key asks a player who has won to make a move" {
   }
 }
 
-test "keys don't reach the puzzle while the game is asking whether to quit" {
-  expect screen_after("=" + escape + "=1six\r]\x12" + escape) == screen_after("=")
+test "no number word quits or is changed by a stray Esc" {
+  var referee = Referee(0)
+  for number in 0..=numbers.largest {
+    referee.play(:escape)
+    referee.play(:write(number))
+    expect referee.model.state().numbers.has(number)
+  }
+}
+
+test "any key but q and Esc closes the offer, and does what it would have done" {
+  // A fresh sign, one that's showing a hint, one that's won, and a pair of signs.
+  before = each("", "=?", "five\rfour\r1", "]]]]]]1")
+  sequences = ["[A", "[B", "[C", "[D", "[Z", "[5~", "[6~", "[H", "[3~", "OP"]
+  var keys = sequences.map(sequence => escape + sequence) + ["é"]
+  for byte in 0..128 {
+    char = Char(u8(byte))
+    if char is not 'q' | 'Q' | '\x1b' | '\x03' { keys.push("{char}") }
+  }
+
+  var plain = Player(), stray = Player()
+  _ = plain.press(before)
+  start = plain.app
+  for key in keys {
+    (plain.app, stray.app) = (start, start)
+    expect stray.press(escape).contains("Quit?")
+    expect stray.press(key) == plain.press(key) and not stray.session.has_quit()
+    expect stray.app == plain.app
+  }
 }
 
 test "the widest attempts keep to the rules too" {
