@@ -10,6 +10,8 @@
    and the same padding on the same signs.
 5. I can only pad with words from the puzzle's list, and with no more of them than it allows.
 6. If I follow each hint, I win in the fewest attempts that are possible from where I stood.
+7. Typing a number word never quits the game, and after a stray Esc it writes what it would have
+   written without one.
 
 ## Other rules
 - Number words run from zero to ninety-nine. After "one" the letter has no plural, so that sign has
@@ -27,6 +29,7 @@
 - A hint names one attempt that begins a shortest way to any true version, whatever its padding. It
   selects the place from which to follow it, and can be followed at once, so it never adds a word
   when there's no room. The same signs always get the same hint, and asking isn't an attempt.
+- While the offer to quit shows, q or Q quits with status 0. Neither a paste nor a resize closes it.
 - Progress isn't kept between runs. The game touches no files, and the offer to quit warns of that.
 - Until a word is typed, the prompt spells the count and two numbers on each side of it, or one if
   two won't fit. A typed word that's too long for the line shows its end.

@@ -23,6 +23,8 @@ Use a terminal of 80 by 24 or more, whose font has Braille dots.
 | [ and ] | Go to the previous or the next puzzle. |
 | Ctrl-R | Restarts the puzzle. |
 | Esc | Drops a half-typed word, or offers to quit. |
+| Esc, then q | Quits. Progress isn't saved. A second Esc closes the offer, and any other key closes it and does its usual job. |
+| Ctrl-C | Quits at once. |
 
 To see an eddy, press `=` seven times on the first sign.
 

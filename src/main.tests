@@ -10,19 +10,20 @@ with Env = FakeEnv.new(),
   Stdout, Console = FakeStdout.new(),
   Terminal = FakeTerminal.new()
 
-test "Esc and y quit, and the terminal is put back" {
+test "Esc and q quit, and the terminal is put back" {
   // If a key were lost, the program would rightly keep running.
   run_as_written()
   Stdin.after(1s, "five\r")
   Stdin.after(2s, "\x1b")
-  Stdin.after(3s, "y")
+  Stdin.after(3s, "q")
   expect main() == 0 and Terminal.mode is :normal
   expect Stdout.out.contains("padding")
 }
 
-test "Ctrl-C isn't a success" {
+test "Ctrl-C isn't a success, even during the offer to quit" {
   run_as_written()
-  Stdin.after(1s, "\x03")
+  if each(false, true) { Stdin.after(1s, "\x1b") }
+  Stdin.after(2s, "\x03")
   expect main() == 130
 }
 

@@ -28,7 +28,7 @@ pub fn show(edit app: App) {
     })
 
     if columns >= full_columns and rows >= full_rows {
-      footer()
+      show_keys(key_help)
     } else {
       ui.label("Best at {full_columns}×{full_rows} or more. Esc quits.", style: Style {
         color: :yellow,
@@ -36,22 +36,28 @@ pub fn show(edit app: App) {
     }
   }))
 
-  if app.is_confirming_quit {
-    quit_dialog(edit app)
-  } else {
-    ui.intercept_keys(event => handle_key(edit app, event))
-  }
+  if app.is_confirming_quit { quit_dialog() }
+  ui.intercept_keys(event => answer_quit_offer(edit app, event) or handle_key(edit app, event))
 }
 
-fn quit_dialog(edit app: App) {
+fn quit_dialog() {
   ui.dialog("quit", "Quit? Your progress isn't saved.", () => {
-    if ui.is_pressed(:char('y'), help: "quit") { ui.quit() }
-    if ui.is_pressed(:char('n'), help: "keep playing") or ui.is_pressed(:escape) {
-      app.is_confirming_quit = false
-    }
-
-    ui.key_help()
+    show_keys([("q", "quit"), ("Esc", "keep playing")])
   })
+}
+
+// Any key closes the offer. Returns false for one that isn't an answer, so that it does its usual
+// job.
+fn answer_quit_offer(edit app: App, event: tui.Event) -> Bool {
+  if not app.is_confirming_quit or event is not :key(_, _) { return false }
+  app.is_confirming_quit = false
+  match event {
+    :key(:char('q' | 'Q'), :plain) => ui.quit()  // No number word has this letter.
+    :key(:escape, _) => {}
+    else => return false
+  }
+
+  true
 }
 
 // Letters are for number words, so no command is one. Returns false for a key that isn't ours.
@@ -129,9 +135,9 @@ fn advice(app: App) -> Text {
   "To break out, try a number that isn't the count."
 }
 
-fn footer() {
+fn show_keys(help: [(Str, Str)]) {
   var runs = List<Run>()
-  for (keys, action) in key_help {
+  for (keys, action) in help {
     runs.push(Run { text: keys, style: Style { bold: true } })
     runs.push(Run { text: " {action}  ", style: Style { dim: true } })
   }

@@ -96,9 +96,32 @@ test "Esc drops a word, and then asks before quitting" {
   var player = Player()
   expect not player.press("fi" + escape).contains("Quit?") and player.app.typed.is_empty()
   expect player.press(escape).contains("Quit?")
-  expect not player.press(each("n", escape)).contains("Quit?") and not player.session.has_quit()
-  _ = player.press(escape + "y")
+  expect player.press("").contains("Your progress isn't saved.")
+  expect player.press("").contains("q quit  Esc keep playing")
+  expect not player.press(escape).contains("Quit?") and not player.session.has_quit()
+  _ = player.press(escape + each("q", "Q"))
   expect player.session.has_quit()
+}
+
+test "a second Esc closes the offer and does nothing else" {
+  var player = Player()
+  expect player.press(escape + escape) == screen_after("")
+  screen = player.press("q")
+  expect screen.contains("› q") and not screen.contains("Quit?") and not player.session.has_quit()
+}
+
+test "a digit after a stray Esc pads the sign" {
+  screen = screen_after(escape + "5")
+  expect signs_on(screen) == ["This green notice contains five e's and three t's."]
+  expect screen.contains("1: 5 3 +5") and not screen.contains("Quit?")
+}
+
+test "neither a paste nor a resize answers the offer" {
+  var player = Player()
+  offer = player.press(escape)
+  expect player.press("\x1b[200~{each("q", "six\r")}\x1b[201~") == offer
+  player.session.resize((100, 30))
+  expect player.press("").contains("Quit?") and not player.session.has_quit()
 }
 
 test "a number word after a stray Esc goes on the sign" {
@@ -704,11 +727,11 @@ test "any key but q and Esc closes the offer, and does what it would have done" 
     if char is not 'q' | 'Q' | '\x1b' | '\x03' { keys.push("{char}") }
   }
 
-  var plain = Player(), stray = Player()
-  _ = plain.press(before)
-  start = plain.app
+  var start = Player()
+  _ = start.press(before)
   for key in keys {
-    (plain.app, stray.app) = (start, start)
+    var plain = Player { app: start.app, session: ui.Session.new((80, 24)) }
+    var stray = Player { app: start.app, session: ui.Session.new((80, 24)) }
     expect stray.press(escape).contains("Quit?")
     expect stray.press(key) == plain.press(key) and not stray.session.has_quit()
     expect stray.app == plain.app

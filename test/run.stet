@@ -31,7 +31,7 @@ fn main() {
   wait_for(terminal, edit screen, "Every word is true")
   terminal.add("\x1b".bytes)
   wait_for(terminal, edit screen, "Quit?")
-  terminal.add("y".bytes)
+  terminal.add("q".bytes)
 
   // Read to the end, since it can't end while the terminal's buffer is full.
   while tasks.limit_waits(10s, () => terminal.next()) is not none {}
