@@ -2,6 +2,7 @@
 import sockets { FakeSignals }
 import system { FakeEnv, FakeLog, FakeStdin, FakeStdout }
 import unix { FakeTerminal }
+import extra/tui
 
 with Env = FakeEnv.new(),
   Log = FakeLog.new(),
@@ -9,6 +10,8 @@ with Env = FakeEnv.new(),
   Stdin = FakeStdin { input: [], stays_open: true },
   Stdout, Console = FakeStdout.new(),
   Terminal = FakeTerminal.new()
+
+const leave_full_screen = "\x1b[?1049l"
 
 test "Esc and q quit, and the terminal is put back" {
   // If a key were lost, the program would rightly keep running.
@@ -18,6 +21,24 @@ test "Esc and q quit, and the terminal is put back" {
   Stdin.after(3s, "q")
   expect main() == 0 and Terminal.mode is :normal
   expect Stdout.out.contains("padding")
+}
+
+// Sends each burst of bytes a moment after the last, and returns what main then has on the screen.
+fn screen_after(bursts: [Str]) -> Text {
+  run_as_written()
+  for index, burst in bursts { Stdin.after(1s + 5ms * index, burst) }
+  Stdin.after(2s, "\x03")
+  _ = main()
+
+  (drawn, _) = Stdout.out.cut_bytes(leave_full_screen)
+  var pane = tui.Pane.new(80, 24, 0)
+  _ = pane.push(drawn)
+  pane.frame(0).text()
+}
+
+// A Session is told how to read Esc, so only a test of main can show how the program reads it.
+test "Esc and a letter that arrives with it are two keys" {
+  expect screen_after(["tw\x1bsix\r"]).contains("This notice contains five e's and six t's.")
 }
 
 test "Ctrl-C isn't a success, even during the offer to quit" {
