@@ -41,6 +41,10 @@ test "Esc and a letter that arrives with it are two keys" {
   expect screen_after(["tw\x1bsix\r"]).contains("This notice contains five e's and six t's.")
 }
 
+test "so are Esc and the capital O of One" {
+  expect screen_after(["\x1bOne\r"]).contains("This notice contains five e's and one t.")
+}
+
 test "Ctrl-C isn't a success, even during the offer to quit" {
   run_as_written()
   if each(false, true) { Stdin.after(1s, "\x1b") }
