@@ -3,6 +3,7 @@ import sockets { FakeSignals }
 import system { FakeEnv, FakeLog, FakeStdin, FakeStdout }
 import unix { FakeTerminal }
 import extra/tui
+import ./english
 
 with Env = FakeEnv.new(),
   Log = FakeLog.new(),
@@ -43,6 +44,23 @@ test "Esc and a letter that arrives with it are two keys" {
 
 test "so are Esc and the capital O of One" {
   expect screen_after(["\x1bOne\r"]).contains("This notice contains five e's and one t.")
+}
+
+test "a number word survives a quick Esc, however it's typed and however it arrives" {
+  // Every larger number's word begins with the same two letters as one of these.
+  word = english.numbers[each(0..=11)]
+  letters = each(word, word[..1])
+  capitals = each(0, 1, letters.size)
+  keys = "\x1b{letters[..capitals].upper_ascii()}{letters[capitals..]}{each("", " ", "-")}\r"
+  cut = each(0..3)
+  written = english.numbers.first_where(whole => whole.starts_with(letters))
+    else panic("no word begins that way")
+  expect screen_after([keys[..cut], keys[cut..]]).contains("five e's and {written} t")
+}
+
+test "an arrow is still an arrow, in either form that terminals send" {
+  arrow = "\x1b{each("[", "O")}{each("A", "B", "C", "D")}"
+  expect screen_after([arrow + "six\r"]).contains("six e's and three t's")
 }
 
 test "Ctrl-C isn't a success, even during the offer to quit" {
