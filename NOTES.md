@@ -30,6 +30,8 @@
   selects the place from which to follow it, and can be followed at once, so it never adds a word
   when there's no room. The same signs always get the same hint, and asking isn't an attempt.
 - While the offer to quit shows, q or Q quits with status 0. Neither a paste nor a resize closes it.
+- Esc and a letter that arrives together with it are two keys. The exception is a capital O that's
+  followed at once by something that can't continue "One", since function keys are sent that way.
 - Progress isn't kept between runs. The game touches no files, and the offer to quit warns of that.
 - Until a word is typed, the prompt spells the count and two numbers on each side of it, or one if
   two won't fit. A typed word that's too long for the line shows its end.
