@@ -13,17 +13,22 @@ pub fn solve(text: Wording) -> Version? {
   var paddings = every_padding(text)
   paddings.sort_by(padding => padding.count(place => place is not none))
   for padding in paddings {
-    if solve_with(text, padding) is some(version) { return version }
+    if true_versions_with(text, padding).first() is some(version) { return version }
   }
 
   none
 }
 
-// Returns a true version that has exactly this padding.
-pub fn solve_with(text: Wording, padding: [Size?]) -> Version? {
+// Returns every true version that keeps to the rules for padding.
+pub fn true_versions(text: Wording) -> List<Version> {
+  every_padding(text).flat_map(padding => true_versions_with(text, padding))
+}
+
+// Returns every true version that has exactly this padding.
+pub fn true_versions_with(text: Wording, padding: [Size?]) -> List<Version> {
   every_number = List.filled_by(numbers.largest + 1, number => Number(number))
-  found = try search(equations_for(text, padding), List.filled(text.blanks.size, every_number))
-  Version { numbers: found, padding }
+  solutions = search(equations_for(text, padding), List.filled(text.blanks.size, every_number))
+  solutions.map(found => Version { numbers: found, padding })
 }
 
 fn every_padding(text: Wording) -> List<List<Size?>> {
@@ -61,16 +66,14 @@ fn equations_for(text: Wording, padding: [Size?]) -> List<Equation> {
   })
 }
 
-fn search(equations: [Equation], take candidates: Candidates) -> List<Number>? {
-  if not narrow(equations, edit candidates) { return none }
-  open = candidates.find_where(left => left.size > 1) else return candidates.map(left => left[0])
-  for number in candidates[open] {
+fn search(equations: [Equation], take candidates: Candidates) -> List<List<Number>> {
+  if not narrow(equations, edit candidates) { return [] }
+  open = candidates.find_where(left => left.size > 1) else return [candidates.map(left => left[0])]
+  candidates[open].flat_map(number => {
     var guess = candidates
     guess[open] = [number]
-    if search(equations, guess) is some(found) { return found }
-  }
-
-  none
+    search(equations, guess)
+  })
 }
 
 // Drops each number that's too small or too large whatever the other blanks hold, until there's

@@ -4,14 +4,16 @@ import ./samples { notice, pair }
 type LetterChoice = Int where 0 <= it < 10
 
 // Tries every two numbers. The samples are too short to hold thirty of a letter.
-fn has_true_version(text: Wording, padding: [Size?]) -> Bool {
+fn try_every_number(text: Wording, padding: [Size?]) -> Set<Version> {
+  var found = Set<Version>()
   for first in 0..30 {
     for second in 0..30 {
-      if text.is_true(Version { numbers: [first, second], padding }) { return true }
+      version = Version { numbers: [first, second], padding }
+      if text.is_true(version) { found.add(version) }
     }
   }
 
-  false
+  found
 }
 
 test "it agrees with trying every number" (
@@ -25,10 +27,7 @@ test "it agrees with trying every number" (
   text.blanks[1].letter = "etnoishrfz"[second]
   paddings = every_padding(text)
   padding = paddings[choice % paddings.size]
-  match solve_with(text, padding) {
-    some(found) => expect text.is_true(found) and found.padding == padding
-    none => expect not has_true_version(text, padding)
-  }
+  expect Set.of(true_versions_with(text, padding)) == try_every_number(text, padding)
 }
 
 // Six blanks are too many to try every number, so this adds letters until a version is true.
@@ -47,7 +46,8 @@ test "it finds a true version on full-size signs that are known to have one" (dr
     }
 
     expect text.is_true(planted)
-    expect solve_with(text, planted.padding) is some(found) and text.is_true(found)
+    found = true_versions_with(text, planted.padding)
+    expect found.has(planted) and found.all(version => text.is_true(version))
   }
 }
 
@@ -59,8 +59,14 @@ fn find_understated(text: Wording, version: Version) -> Size? {
   none
 }
 
+test "it finds the true versions of every padding" {
+  text = each(notice(), pair())
+  expected = every_padding(text).flat_map(padding => try_every_number(text, padding).keys())
+  expect Set.of(true_versions(text)) == Set.of(expected)
+}
+
 test "it pads no more than it has to" {
-  expect not has_true_version(notice(), [none, none, none])
+  expect try_every_number(notice(), [none, none, none]).is_empty()
   expect solve(notice()) is some(found) and notice().is_true(found) and found.padding_count() == 1
 }
 

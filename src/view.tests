@@ -581,7 +581,7 @@ fn Referee.go_to(edit self, target: model.State) {
 
 // Keeps the padding if it can work, so the win is often not the issued solution.
 fn Referee.win(edit self) {
-  solution = solver.solve_with(@model.wording(), @model.state().padding)
+  solution = solver.true_versions_with(@model.wording(), @model.state().padding).first()
     else @player.app.game().puzzle.solution
   @go_to(model.State {
     numbers: solution.numbers.map(number => Int(number)),
