@@ -12,7 +12,8 @@ pub type Hint =
 // solution's. Returns none once the game is won.
 pub fn next_step(game: Game) -> Hint? {
   if game.is_won() { return none }
-  if solver.true_versions_with(game.puzzle.wording, game.current.padding).first() is some(target) {
+  versions = solver.true_versions(game.puzzle.wording)
+  if versions.first_where(version => version.padding == game.current.padding) is some(target) {
     for blank, number in target.numbers {
       if game.current.numbers[blank] != number { return :write(blank, number) }
     }

@@ -2,18 +2,20 @@
 import ./numbers { Number }
 import ./wording { Version, Wording, count_letter, letter_name }
 
-// A blank's true count is `fixed`, plus `added[other][number]` for the number in each blank.
-type Equation { fixed: Int, added: List<List<Int>> }
+// A blank's true count is `fixed[blank]`, which depends on the padding, plus
+// `added[blank][other][number]` for the number in each blank, which doesn't.
+type Additions = List<List<List<Size>>>
 
 // The numbers that each blank may still hold.
 type Candidates = List<List<Number>>
 
 // Returns a true version that has as few padding words as any.
 pub fn solve(text: Wording) -> Version? {
+  added = additions(text)
   var paddings = every_padding(text)
   paddings.sort_by(padding => padding.count(place => place is not none))
   for padding in paddings {
-    if true_versions_with(text, padding).first() is some(version) { return version }
+    if true_versions_with(text, added, padding).first() is some(version) { return version }
   }
 
   none
@@ -21,13 +23,15 @@ pub fn solve(text: Wording) -> Version? {
 
 // Returns every true version that keeps to the rules for padding.
 pub fn true_versions(text: Wording) -> List<Version> {
-  every_padding(text).flat_map(padding => true_versions_with(text, padding))
+  added = additions(text)
+  every_padding(text).flat_map(padding => true_versions_with(text, added, padding))
 }
 
 // Returns every true version that has exactly this padding.
-pub fn true_versions_with(text: Wording, padding: [Size?]) -> List<Version> {
+fn true_versions_with(text: Wording, added: Additions, padding: [Size?]) -> List<Version> {
   every_number = List.filled_by(numbers.largest + 1, number => Number(number))
-  solutions = search(equations_for(text, padding), List.filled(text.blanks.size, every_number))
+  fixed = fixed_counts(text, added, padding)
+  solutions = search(fixed, added, List.filled(text.blanks.size, every_number))
   solutions.map(found => Version { numbers: found, padding })
 }
 
@@ -47,50 +51,45 @@ fn every_padding(text: Wording) -> List<List<Size?>> {
   paddings
 }
 
-fn equations_for(text: Wording, padding: [Size?]) -> List<Equation> {
+fn additions(text: Wording) -> Additions {
+  text.blanks.map(blank => text.blanks.map(other => List.filled_by(numbers.largest + 1, number => {
+    if other.sign != blank.about { return 0 }
+    count_letter(numbers.word(number) + letter_name(other.letter, number), blank.letter)
+  })))
+}
+
+fn fixed_counts(text: Wording, added: Additions, padding: [Size?]) -> List<Int> {
   all_zero = Version { numbers: List.filled(text.blanks.size, 0), padding }
-  phrases = text.blanks.map(blank => List.filled_by(numbers.largest + 1, number => {
-    numbers.word(number) + letter_name(blank.letter, number)
-  }))
-
-  text.blanks.map(blank => {
-    added = List.filled_by(text.blanks.size, other => phrases[other].map(phrase => {
-      if text.blanks[other].sign == blank.about {
-        Int(count_letter(phrase, blank.letter))
-      } else {
-        0
-      }
-    }))
-
-    Equation { fixed: text.count(all_zero, blank) - added.sum(by_number => by_number[0]), added }
+  List.filled_by(text.blanks.size, blank => {
+    text.count(all_zero, text.blanks[blank]) - added[blank].sum(by_number => by_number[0])
   })
 }
 
-fn search(equations: [Equation], take candidates: Candidates) -> List<List<Number>> {
-  if not narrow(equations, edit candidates) { return [] }
+fn search(fixed: [Int], added: Additions, take candidates: Candidates) -> List<List<Number>> {
+  if not narrow(fixed, added, edit candidates) { return [] }
   open = candidates.find_where(left => left.size > 1) else return [candidates.map(left => left[0])]
   candidates[open].flat_map(number => {
     var guess = candidates
     guess[open] = [number]
-    search(equations, guess)
+    search(fixed, added, guess)
   })
 }
 
 // Drops each number that's too small or too large whatever the other blanks hold, until there's
 // none to drop. Returns false if that leaves a blank with nothing.
-fn narrow(equations: [Equation], edit candidates: Candidates) -> Bool {
+fn narrow(fixed: [Int], added: Additions, edit candidates: Candidates) -> Bool {
   loop {
     size_before = candidates.sum(left => left.size)
-    for blank, equation in equations {
-      var low = equation.fixed, high = equation.fixed
+    for blank in 0..candidates.size {
+      var low = fixed[blank], high = fixed[blank]
       for other, left in candidates {
         if other == blank { continue }
-        added = left.map(number => equation.added[other][number])
-        low += added.min() else return false
-        high += added.max() else return false
+        amounts = left.map(number => added[blank][other][number])
+        low += amounts.min() else return false
+        high += amounts.max() else return false
       }
 
-      candidates[blank].retain(number => low <= number - equation.added[blank][number] <= high)
+      candidates[blank].retain(number => low <= number - added[blank][blank][number] <= high)
       if candidates[blank].is_empty() { return false }
     }
 

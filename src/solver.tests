@@ -27,7 +27,8 @@ test "it agrees with trying every number" (
   text.blanks[1].letter = "etnoishrfz"[second]
   paddings = every_padding(text)
   padding = paddings[choice % paddings.size]
-  expect Set.of(true_versions_with(text, padding)) == try_every_number(text, padding)
+  expect Set.of(true_versions_with(text, additions(text), padding))
+    == try_every_number(text, padding)
 }
 
 // Six blanks are too many to try every number, so this adds letters until a version is true.
@@ -46,7 +47,7 @@ test "it finds a true version on full-size signs that are known to have one" (dr
     }
 
     expect text.is_true(planted)
-    found = true_versions_with(text, planted.padding)
+    found = true_versions_with(text, additions(text), planted.padding)
     expect found.has(planted) and found.all(version => text.is_true(version))
   }
 }

@@ -581,7 +581,8 @@ fn Referee.go_to(edit self, target: model.State) {
 
 // Keeps the padding if it can work, so the win is often not the issued solution.
 fn Referee.win(edit self) {
-  solution = solver.true_versions_with(@model.wording(), @model.state().padding).first()
+  versions = solver.true_versions(@model.wording())
+  solution = versions.first_where(version => version.padding == @model.state().padding)
     else @player.app.game().puzzle.solution
   @go_to(model.State {
     numbers: solution.numbers.map(number => Int(number)),
