@@ -202,6 +202,8 @@ pub fn App.give_hint(edit self) {
   (@selected, @notice) = match hint {
     :write(blank, number) => (blank, "Hint: write \"{numbers.word(number)}\" here.")
     :add(word, sign) => (@first_blank_on(sign), "Hint: press {word + 1} to add \"{words[word]}\".")
+    :move(word, sign) =>
+      (@first_blank_on(sign), "Hint: press {word + 1} to move \"{words[word]}\" here.")
     :remove(word, sign) =>
       (@first_blank_on(sign), "Hint: press {word + 1} to drop \"{words[word]}\".")
   }

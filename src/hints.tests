@@ -1,4 +1,21 @@
 import ./catalog
+import ./puzzle { Design }
+import ./samples { notice, pair }
+
+// Fails if a hint is refused. Returns how many it took to win.
+fn follow_hints(take game: Game) -> Int {
+  text = game.puzzle.wording
+  attempts_before = game.earlier.size
+  for _ in 0..2 * text.max_padding + text.blanks.size {
+    match next_step(game) else break {
+      :write(blank, wanted) => game.write_number(blank, wanted)
+      :add(word, sign) | :move(word, sign) | :remove(word, sign) => game.toggle_padding(word, sign)
+    }
+  }
+
+  expect game.is_won() and next_step(game) is none
+  game.earlier.size - attempts_before
+}
 
 test "hints lead to a win from wherever the player has got to" (
   level: u8,
@@ -15,14 +32,46 @@ test "hints lead to a win from wherever the player has got to" (
     game.toggle_padding(word % text.padding_words.size, sign % text.signs.size) catch _ {}
   }
 
-  for _ in 0..2 * text.max_padding + text.blanks.size {
-    match next_step(game) else break {
-      :write(blank, wanted) => game.write_number(blank, wanted)
-      :add(word, sign) | :remove(word, sign) => game.toggle_padding(word, sign)
+  _ = follow_hints(game)
+}
+
+// The games that one attempt leads to. No true version of a sample has a number as large as nine.
+fn one_attempt_on(game: Game) -> List<Game> {
+  var games = List<Game>()
+  for blank in 0..game.current.numbers.size {
+    for number in 0..9 {
+      var next = game
+      next.write_number(blank, number) catch _ { continue }
+      games.push(next)
     }
   }
 
-  expect game.is_won() and next_step(game) is none
+  for word in 0..game.current.padding.size {
+    for sign in 0..game.puzzle.wording.signs.size {
+      var next = game
+      next.toggle_padding(word, sign) catch _ { continue }
+      games.push(next)
+    }
+  }
+
+  games
+}
+
+// This plays the game's own moves, and knows nothing of the solver or of distances.
+test "from every position on small signs, no attempt wins sooner than the hint's" {
+  design = Design { title: "", advice: "", wording: each(notice(), pair()), first_numbers: [9, 9] }
+  var games: List<Game> = [Game(puzzle.issue(design) else panic("not issued"))]
+  var hints_needed = Map.of(games, game => (game.current, follow_hints(game)))
+  while games.pop() is some(game) {
+    for next in one_attempt_on(game) {
+      if not hints_needed.has(next.current) {
+        hints_needed[next.current] = follow_hints(next)
+        games.push(next)
+      }
+
+      expect hints_needed[game.current] <= 1 + hints_needed[next.current]
+    }
+  }
 }
 
 test "padding that can work is kept, though it isn't the issued solution's" {

@@ -251,6 +251,67 @@ test "hints win with any padding word on any sign" {
   expect player.app.game().is_won()
 }
 
+// A fresh game with these padding words, each given with its sign, and then these numbers.
+fn player_at(level: Int, padding: [(Int, Int)], written: [numbers.Number]) -> Player {
+  var player = Player()
+  _ = player.press("]".repeat(level))
+  for (key, sign) in padding {
+    while player.app.blank().sign != sign { _ = player.press(down) }
+    _ = player.press("{key}")
+  }
+
+  for blank, number in written { player.write(blank, number) }
+  player
+}
+
+test "a hint writes the one number that wins" {
+  var player = Player()
+  screen = player.press("]]]]]twenty\rthree\rfour\r?")
+  expect screen.contains(`Hint: write "ten" here.`) and screen.contains("› e's")
+  expect player.press("ten\r").contains("Every word is true, after 4 attempts!")
+}
+
+test "a hint moves a word to another sign in one attempt" {
+  var player = player_at(6, [(5, 0), (6, 1)], [7, 3, 10, 3])
+  screen = player.press("?")
+  expect signs_on(screen) == [
+    "The green sign across the road has seven e's and three h's.",
+    "My neon rival over there has ten e's and three t's.",
+  ]
+  expect screen.contains(`Hint: press 6 to move "neon" here.`) and player.app.blank().sign == 0
+  expect player.press("6").contains("Every word is true")
+}
+
+test "hints make room before they add a word" {
+  var player = player_at(0, [(3, 0), (6, 0)], [7, 4])
+  expect signs_on(player.press("")) == ["This old wooden notice contains seven e's and four t's."]
+  expect player.press("?").contains(`Hint: press 3 to drop "old".`)
+  expect player.press("3?").contains(`Hint: press 5 to add "green".`)
+  expect signs_on(player.press("5"))
+    == ["This green wooden notice contains seven e's and four t's."]
+  expect player.app.game().is_won()
+}
+
+test "hints add padding if that's shorter than keeping it as it is" {
+  var player = player_at(6, [(4, 0)], [4, 2, 3, 4])
+  attempts = player.app.game().earlier.size
+  player.follow_hints()
+  expect player.app.game().is_won() and player.app.game().earlier.size == attempts + 2
+  expect signs_on(player.press("")) == [
+    "The rusty neon sign across the road has four e's and two h's.",
+    "My rival over there has four e's and four t's.",
+  ]
+}
+
+test "the same signs get the same hint, whatever was tried, selected or typed before" {
+  var player = Player()
+  _ = player.press("]".repeat(each(0..catalog.designs.size)) + "?")
+  first = (player.app.notice, player.app.selected)
+  for number in [50, player.app.game().current.numbers[0]] { player.write(0, number) }
+  _ = player.press(down + "tw?")
+  expect (player.app.notice, player.app.selected) == first and player.app.typed.is_empty()
+}
+
 // Reads the signs off the screen, as a player does.
 fn signs_on(screen: Str) -> List<Text> {
   var signs = List<Text>(), lines = List<Text>()
