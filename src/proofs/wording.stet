@@ -34,7 +34,7 @@ spec fn Wording.count_in_padding(
 }
 
 // The same for blanks. Each has a lead, a number word, the letter that it names, and a plural's s.
-spec fn Wording.count_in_blanks(
+pub spec fn Wording.count_in_blanks(
   self,
   version: Version,
   sign: Size,
