@@ -260,7 +260,10 @@ fn player_at(level: Int, padding: [(Int, Int)], written: [numbers.Number]) -> Pl
     _ = player.press("{key}")
   }
 
-  for blank, number in written { player.write(blank, number) }
+  for blank, number in written {
+    if not player.app.game().is_won() { player.write(blank, number) }
+  }
+
   player
 }
 
@@ -301,6 +304,36 @@ test "hints add padding if that's shorter than keeping it as it is" {
     "The rusty neon sign across the road has four e's and two h's.",
     "My rival over there has four e's and four t's.",
   ]
+}
+
+// Most true versions have numbers like these, so some of the player's work is worth keeping.
+type LikelyNumber = Int where 1 <= it <= 12
+
+test "the hints on the screen win in the fewest attempts, from anywhere in any puzzle" (
+  level: u8,
+  words: [(PaddingKey, u8); 3],
+  written: [LikelyNumber; 6],
+) {
+  text = catalog.designs[level % catalog.designs.size].wording
+  var player = player_at(
+    level % catalog.designs.size,
+    words.map(((word, sign)) => (word + 1, sign % text.signs.size)),
+    written[..text.blanks.size].map(number => numbers.Number(number)),
+  )
+
+  start = copy player.app.game()
+  fewest = solver.true_versions(text)
+    .map(goal => {
+      var changes = 0
+      for blank, number in goal.numbers { changes += Int(number != start.current.numbers[blank]) }
+      for word, place in goal.padding { changes += Int(place != start.current.padding[word]) }
+      changes
+    })
+    .min()
+
+  player.follow_hints()
+  expect player.app.game().is_won()
+  expect player.app.game().earlier.size - start.earlier.size == fewest
 }
 
 test "the same signs get the same hint, whatever was tried, selected or typed before" {
