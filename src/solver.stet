@@ -59,9 +59,6 @@ fn true_versions_with(text: Wording, added: Additions, padding: [Size?]) -> List
   fixed = fixed_counts(text, added, padding)
   candidates = List.filled(text.blanks.size, every_number)
   prove every number: Number { every_number[number] == number and every_number.has(number) }
-  prove every version: Version {
-    if text.fits(version) { is_among(version.numbers, candidates) }
-  }
 
   solutions = search(fixed, added, candidates)
   solutions.map(found => Version { numbers: found, padding })
@@ -103,8 +100,8 @@ fn next_places(text: Wording, padding: [Size?]) -> List<Size?> {
     }
   } by {
     if version.padding[padding.size] is some(sign) {
-      prove sign < text.signs.size
-      prove padding.size - padding.count_of(none) < text.max_padding
+      // An allowed version puts the word on a real sign, and the earlier words leave room for it.
+      prove sign < text.signs.size and padding.size - padding.count_of(none) < text.max_padding
       prove result[sign + 1] == version.padding[padding.size]
     }
   }
@@ -189,14 +186,10 @@ fn narrow(fixed: [Int], added: Additions, edit candidates: Candidates) -> Bool {
   }
 
   loop {
-    invariant candidates.size == fixed.size
     invariant keeps_solutions(fixed, added, old candidates, candidates)
 
     size_before = candidates.sum(left => left.size)
     for blank in 0..candidates.size {
-      invariant candidates.size == fixed.size
-      invariant keeps_solutions(fixed, added, old candidates, candidates)
-
       (low, high) = added_by_others(added, candidates, blank) else return false
       candidates[blank].retain(number => {
         low <= number - fixed[blank] - added[blank][blank][number] <= high
