@@ -19,7 +19,7 @@ Use a terminal of 80 by 24 or more, whose font has Braille dots.
 | arrows, Tab | Choose a number. The letters that it counts are underlined. |
 | 1 to 6 | Put a padding word on the sign that you're correcting, or take it off. |
 | = | Copies the present count onto the sign, to save typing it. |
-| ? | Gives a hint. |
+| ? | Gives a hint: one attempt on a shortest way to a win. |
 | [ and ] | Go to the previous or the next puzzle. |
 | Ctrl-R | Restarts the puzzle. |
 | Esc | Drops a half-typed word, or offers to quit. |
@@ -51,6 +51,10 @@ To see an eddy, press `=` seven times on the first sign.
   going to another puzzle change none.
 - Choosing a number or a puzzle steps through them in order, and wraps around. The search for an
   unsolved puzzle finds one unless all are won.
+- The solver misses no true version that keeps to the padding rules.
+- Until the win there's always a hint. It settles one of the differences between the signs and its
+  goal, and no true version differs from the signs in fewer numbers and padding words than that goal
+  does. It never says to add a word when there's no room.
 
 The proofs take the spelling of a number word as given. They begin at the commands, after a key has
 been read and a word has been typed, and stop before anything is drawn. They're about calls that
@@ -60,22 +64,30 @@ return, so they don't rule out a panic.
 - Every puzzle has a true version that keeps to its padding rules, and none begins won. Both are
   checked each time that a puzzle is issued, and it's proved that no puzzle can exist without them.
   If a puzzle can't be issued, the game doesn't start.
+- A hint's goal is a true version that keeps to the padding rules. That's checked for each hint.
 
 ## What's only tested
 - The spelling of all hundred number words, against a list that's written out in full.
 - The keys and the screen, at 80 by 24. Generated games are played on both the program and a plain
-  model, with restarts, changes of puzzle and play after a win. After each command they have to
+  model, with restarts, changes of puzzle, Esc and play after a win. After each command they have to
   agree on the signs, counts, ticks, underlines, selection, prompt, padding, listed and drawn
-  attempts, loops and wins. Longer games write every number in every puzzle, and close a loop of 162
-  attempts.
+  attempts, loops and wins, or else that the offer to quit is showing. Longer games write every
+  number in every puzzle, and close a loop of 162 attempts.
+- Quitting, and that every number word and every other key does the same after a stray Esc as
+  without one. That Esc and a quick letter are two keys is tested on the whole program.
 - That the longest signs and their messages aren't cut off, at 24 to 40 rows and three widths.
 - That all eleven puzzles are issued, lead into an eddy, can be won from the keyboard, and never
   need a number above ninety-nine. None has an accented letter or a repeated padding word.
 - The solver, against trying every number on small signs, and on full-size ones that are known to
-  have a true version. Also that hints lead to a win.
+  have a true version.
+- A hint's wording and the place that it selects, and that the same signs get the same hint.
+  Following the hints on the screen has to win in the fewest attempts, from generated positions. On
+  two small puzzles, the hints from every position are compared with every other attempt, for
+  numbers up to eight.
 
 ## The code
 The rules are in src/wording.stet (signs and counts), src/puzzle.stet and src/game.stet. The puzzles
-are in src/catalog.stet, and src/solver.stet finds their solutions. src/app.stet has the interface's
-state, and src/view.stet its keys and layout. src/proofs/ has lemmas, and src/model.tests is the
+are in src/catalog.stet, src/solver.stet finds their true versions, and src/hints.stet leads to the
+nearest. src/app.stet has the interface's state, and src/view.stet its keys and layout.
+src/keyboard.stet keeps Esc and "One" apart. src/proofs/ has lemmas, and src/model.tests is the
 model that the screen is tested against.
