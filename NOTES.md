@@ -12,6 +12,9 @@
 6. If I follow each hint, I win in the fewest attempts that are possible from where I stood.
 7. Typing a number word never quits the game, and after a stray Esc it writes what it would have
    written without one.
+8. Quitting and coming back changes nothing about my attempts, loops, wins, books or bests.
+9. A book holds exactly the versions that I've won with, each once.
+10. The game never writes over a save that it refused.
 
 ## Other rules
 - Number words run from zero to ninety-nine. After "one" the letter has no plural, so that sign has
@@ -25,14 +28,28 @@
 - Each padding word can be on one sign at a time, and the limit covers all of a puzzle's signs.
   Padding appears in the list's order, whatever order it was added in.
 - Two puzzles offer no padding. Each of the others needs some.
-- A puzzle that's won can't be changed until it's restarted, which makes it unsolved again.
+- A puzzle that's won can't be changed until it's restarted. It counts as solved once its book has
+  an entry, so it stays solved. The dots, Enter after a win and the closing message go by that.
+- A win is aided if a hint was given on that puzzle since its last restart, in this run or an
+  earlier one, whether or not I followed it. The book has no effect on hints, loops or what wins.
+- The book opens at its oldest entry, and a half-typed word waits behind it. Neither a paste nor a
+  resize closes it.
 - A hint names one attempt that begins a shortest way to any true version, whatever its padding. It
   selects the place from which to follow it, and can be followed at once, so it never adds a word
   when there's no room. The same signs always get the same hint, and asking isn't an attempt.
 - While the offer to quit shows, q or Q quits with status 0. Neither a paste nor a resize closes it.
 - Esc and a letter that arrives together with it are two keys. The exception is a capital O that's
   followed at once by something that can't continue "One", since function keys are sent that way.
-- Progress isn't kept between runs. The game touches no files, and the offer to quit warns of that.
+- A new run selects the first wrong number. A half-typed word, a hint's text and an open book aren't
+  kept.
+- A save is damaged if it's cut short or altered, or holds something that the rules forbid. A
+  refusal is one line on standard error, with the path, the reason and `--no-save`, and status 1.
+- The game writes the save as it starts, to find out whether it can. It also refuses to start if
+  the save isn't a plain file, or if nothing says where the save is.
+- While saving fails, each change tries again, and so does quitting. If that last try fails, a line
+  on standard error says so, and the exit status is the usual one.
+- With 10,000 attempts on a puzzle and every book full, neither starting nor a key has a wait that
+  I'd notice.
 - Until a word is typed, the prompt spells the count and two numbers on each side of it, or one if
   two won't fit. A typed word that's too long for the line shows its end.
 - The side pane lists as many of the latest attempts as fit. Padding that won't fit beside an
