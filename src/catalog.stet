@@ -1,6 +1,7 @@
 // The puzzles, in the order that they're played. Each is worded so that copying the counts onto the
 // sign goes around in a circle.
 import ./puzzle { Design, Puzzle }
+import ./solver
 import ./wording { Blank, Letter, Sign, Wording }
 
 // The blanks of a phrase such as " has … e's, … n's and … t's", where " has " is the lead.
@@ -139,6 +140,10 @@ pub const designs: List<Design> = [
     first_numbers: [9, 5, 4, 3, 8, 2],
   },
 ]
+
+// Worked out at build time, since the search takes longer than all the rest of starting.
+pub const true_version_counts: List<Size> =
+  designs.map(design => solver.true_versions(design.wording).size)
 
 pub fn issue(level: Size) -> Puzzle {
   puzzle.issue(designs[level]) else panic("puzzle {level + 1} can't be issued")

@@ -12,6 +12,19 @@ test "every puzzle is issued, and needs padding if it offers any" {
   expect (made.solution.padding_count() > 0) == (made.wording.max_padding > 0)
 }
 
+test "a puzzle's total counts each of its true versions once, and nothing else" {
+  level = each(0..designs.size)
+  text = designs[level].wording
+  versions = solver.true_versions(text)
+  expect versions.all(version => text.allows(version) and text.is_true(version))
+  expect true_version_counts[level] == Set.of(versions).size
+}
+
+test "the puzzles have 1,031 true versions between them" {
+  expect true_version_counts.sum() == 1031
+  expect true_version_counts[0] == 23 and true_version_counts[2] == 2
+}
+
 test "two puzzles offer no padding" {
   expect designs.count(design => design.wording.padding_words.is_empty()) == 2
 }
