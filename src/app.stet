@@ -32,8 +32,8 @@ pub type App {
     is_at_most_one_attempt((old @games)[old @level], @games[old @level])
   }
 
-  // Typing, choosing a blank, taking a hint and changing puzzle aren't attempts.
-  claim every pub method except [restart, enter, copy_count, toggle_padding] {
+  // Typing, choosing a blank and changing puzzle aren't attempts.
+  claim every pub method except [restart, enter, copy_count, toggle_padding, give_hint] {
     identical(@games, old @games)
   }
 
@@ -82,26 +82,24 @@ pub fn App.move_level(edit self, step: Int) {
 
 pub fn App.restart(edit self) {
   claim @level == old @level and @game().current == @game().puzzle.start
-  claim @game().earlier.is_empty() and not @game().is_won()
+  claim @game().earlier.is_empty() and not @game().is_won() and not @game().is_aided
 
-  @games[@level] = Game(@game().puzzle)
+  @games[@level] = @game().restarted()
   @open(@level)
 }
 
 // Looks from this level onward, and then from the first.
 pub fn App.next_unsolved(self) -> Size? {
   // The player is never told that they've finished while a puzzle is left.
-  claim (result is none) == every game in @games { game.puzzle.wording.tells_truth(game.current) }
-  claim if result is some(level) { level < @games.size and not @games[level].is_won() }
+  claim (result is none) == every game in @games { game.has_been_won() }
+  claim if result is some(level) { level < @games.size and not @games[level].has_been_won() }
 
   for level in @level..@level + @games.size {
     invariant every seen, game in @games {
-      if @level <= seen < level or seen + @games.size < level {
-        game.puzzle.wording.tells_truth(game.current)
-      }
+      if @level <= seen < level or seen + @games.size < level { game.has_been_won() }
     }
 
-    if not @games[level % @games.size].is_won() { return level % @games.size }
+    if not @games[level % @games.size].is_solved() { return level % @games.size }
   }
 
   none
@@ -196,7 +194,13 @@ pub fn App.toggle_padding(edit self, word: Size) {
 
 // Says what to do next, and selects the blank from which to do it.
 pub fn App.give_hint(edit self) {
+  // A hint isn't an attempt, and makes the win that follows it an aided one.
+  spec was = (old @games)[old @level]
+  claim @level == old @level and @game().current == was.current
+  claim @game().is_aided == (was.is_aided or not was.is_won())
+
   hint = hints.next_step(@game()) else return @explain(:already_won)
+  @games[@level].note_hint()
   words = @game().puzzle.wording.padding_words
   @typed.clear()
   (@selected, @notice) = match hint {

@@ -1,4 +1,5 @@
 // One puzzle being played: the versions that have been tried, the moves, the loops and the win.
+import ./book { Book }
 import ./numbers { Number }
 import ./puzzle { Puzzle }
 import ./wording { Version }
@@ -11,6 +12,11 @@ pub type Game {
   pub readonly puzzle: Puzzle,
   pub readonly current: Version,
   pub readonly earlier: List<Version> = [],
+  // Whether a hint has been given since the last restart.
+  pub readonly is_aided: Bool = false,
+  // The book as it was at the last restart. `book` adds the win that's on the signs, if there is
+  // one.
+  pub readonly past_wins: Book = Book {},
 }
   claim @puzzle.wording.allows(@current)
   claim (@earlier + [@current])[0] == @puzzle.start
@@ -24,7 +30,10 @@ pub type Game {
     @earlier == if @current == old @current { old @earlier } else { old @earlier + [old @current] }
   }
 
-  claim every method { identical(@puzzle, old @puzzle) }
+  claim every method {
+    identical(@puzzle, old @puzzle) and @past_wins == old @past_wins
+  }
+  claim every method except [note_hint] { @is_aided == old @is_aided }
   claim every method {
     if fails or (old self).is_won() { identical(self, old self) }
   }
@@ -32,8 +41,39 @@ pub type Game {
 pub fn Game.new(take puzzle: Puzzle) -> Game {
   claim result.current == puzzle.start and result.earlier.is_empty()
   claim identical(result.puzzle, puzzle) and not result.is_won()
+  claim result.past_wins == Book {} and not result.is_aided
 
   Game { current: puzzle.start, puzzle }
+}
+
+// Forgets the attempts and the hints, and keeps the book.
+pub fn Game.restarted(self) -> Game {
+  claim result.current == @puzzle.start and result.earlier.is_empty()
+  claim identical(result.puzzle, @puzzle) and not result.is_won()
+  claim result.book() == @book() and not result.is_aided
+
+  Game { puzzle: @puzzle, current: @puzzle.start, past_wins: @book() }
+}
+
+pub fn Game.book(self) -> Book {
+  if @is_won() { @past_wins.with_win(@current, @earlier.size, @is_aided) } else { @past_wins }
+}
+
+pub fn Game.is_solved(self) -> Bool {
+  claim result == @has_been_won() and result == not @book().entries.is_empty()
+
+  not @past_wins.entries.is_empty() or @is_won()
+}
+
+pub spec fn Game.has_been_won(self) -> Bool {
+  @past_wins.entries.size > 0 or @puzzle.wording.tells_truth(@current)
+}
+
+// A win that's already on the signs stays unaided.
+pub fn Game.note_hint(edit self) {
+  claim @current == old @current and @is_aided == (old @is_aided or not @is_won())
+
+  if not @is_won() { @is_aided = true }
 }
 
 pub fn Game.is_won(self) -> Bool {

@@ -69,3 +69,32 @@ test "a true version wins though it isn't the issued one, and then stays" {
   expect game.write_number(0, 7) fails :already_won
   expect game.toggle_padding(0, 1) fails :already_won
 }
+
+// Wins in three attempts, after some that go nowhere.
+fn Game.win_with(edit self, detours: Int) {
+  for detour in 0..detours { @write_number(0, Number(20 + detour)) }
+  @toggle_padding(0, 1)
+  @write_number(0, 6)
+  @write_number(1, 1)
+}
+
+test "the best is the fewest attempts of any unaided win" {
+  var game = game_of(pair(), [9, 9])
+  for (detours, best) in [(4, 7), (5, 7), (4, 7), (1, 4)] {
+    game.win_with(detours)
+    expect game.book() == Book { entries: [game.current], best }
+    game = game.restarted()
+    expect game.book().best == best and game.is_solved()
+  }
+}
+
+test "a hint keeps a win out of the best but not out of the book, until a restart" {
+  var game = game_of(pair(), [9, 9])
+  game.note_hint()
+  game.win_with(0)
+  expect game.book() == Book { entries: [game.current], best: none }
+  game = game.restarted()
+  game.win_with(2)
+  game.note_hint()
+  expect game.book().best == 5
+}

@@ -21,9 +21,14 @@ pub type Command =
 
 pub data State { numbers: List<Int>, padding: List<Size?> }
 
+pub data Win { state: State, attempts: Int, is_aided: Bool }
+
 // Each history has every state that its puzzle has shown, and ends with the present one.
 pub data Model {
   histories: List<List<State>>,
+  // Every win that each puzzle has ever had, including repeats.
+  wins: List<List<Win>>,
+  aided_levels: Set<Int> = Set(),
   level: Int = 0,
   selected: Int = 0,
   typed: Text = "",
@@ -33,6 +38,7 @@ pub data Model {
 pub fn Model.new() -> Model {
   var model = Model {
     histories: List.filled_by(catalog.designs.size, level => [first_state(level)]),
+    wins: List.filled(catalog.designs.size, []),
   }
 
   model.select_wrong_blank(0)
@@ -78,12 +84,28 @@ pub fn Model.signs(self) -> List<Text> { signs_of(@wording(), @state()) }
 
 pub fn Model.counts(self) -> List<Int> { counts_of(@wording(), @state()) }
 
-pub fn Model.is_solved(self, level: Int) -> Bool {
-  state = @histories[level].last() else panic("a history is never empty")
-  state.numbers == counts_of(catalog.designs[level].wording, state)
+pub fn Model.is_solved(self, level: Int) -> Bool { not @wins[level].is_empty() }
+
+pub fn Model.is_won(self) -> Bool { @state().numbers == @counts() }
+
+// What the signs read for each entry in the open puzzle's book.
+pub fn Model.book(self) -> List<List<Text>> {
+  Set.of(@wins[@level].map(win => signs_of(@wording(), win.state))).keys()
 }
 
-pub fn Model.is_won(self) -> Bool { @is_solved(@level) }
+pub fn Model.best(self) -> Int? {
+  @wins[@level].filter(win => not win.is_aided).map(win => win.attempts).min()
+}
+
+pub fn Model.is_new_win(self) -> Bool { @wins[@level].count(win => win.state == @state()) == 1 }
+
+// The model can't solve a puzzle, so it's told which blank the hint chose.
+pub fn Model.take_hint(edit self, blank: Int) {
+  @selected = blank
+  @typed.clear()
+  @is_offering_quit = false
+  if not @is_won() { @aided_levels.add(@level) }
+}
 
 // This compares what the signs read, as the player does.
 pub fn Model.repeated_attempt(self) -> Size? {
@@ -108,6 +130,7 @@ pub fn Model.apply(edit self, command: Command) {
     :next_puzzle => @open(@level + 1)
     :restart => {
       @histories[@level] = [first_state(@level)]
+      @aided_levels.swap_remove(@level)
       @open(@level)
     }
   }
@@ -129,7 +152,7 @@ fn Model.write(edit self, number: Int) {
   var state = @state()
   if @is_won() or state.numbers[@selected] == number { return }
   state.numbers[@selected] = number
-  @histories[@level].push(state)
+  @attempt(state)
   @select_wrong_blank(@selected + 1)
 }
 
@@ -138,7 +161,13 @@ fn Model.pad(edit self, word: Int) {
   sign = @wording().blanks[@selected].sign
   state.padding[word] = if state.padding[word] == sign { none } else { sign }
   has_room = state.padding.count(place => place is not none) <= @wording().max_padding
-  if has_room and not @is_won() { @histories[@level].push(state) }
+  if has_room and not @is_won() { @attempt(state) }
+}
+
+fn Model.attempt(edit self, state: State) {
+  @histories[@level].push(state)
+  if not @is_won() { return }
+  @wins[@level].push(Win { state, attempts: @attempts(), is_aided: @aided_levels.has(@level) })
 }
 
 fn Model.open(edit self, level: Int) {

@@ -3,6 +3,7 @@ import extra/term_ui as ui
 import extra/tui { Run, Style }
 import ./app { App }
 import ./board
+import ./catalog
 import ./trail
 
 // Every puzzle fits in this, whatever is written on its signs.
@@ -89,8 +90,8 @@ fn header(app: App) {
     ui.label("{app.level + 1}. {app.game().puzzle.title}", style: Style { bold: true })
     ui.spacer()
     for level, game in app.games {
-      dot = if game.is_won() { '●' } else { '○' }
-      style = Style { color: if game.is_won() { :green } else { :usual } }
+      dot = if game.is_solved() { '●' } else { '○' }
+      style = Style { color: if game.is_solved() { :green } else { :usual } }
       ui.label(if level == app.level { "[{dot}]" } else { " {dot} " }, style: style)
     }
   })
@@ -113,6 +114,9 @@ fn status(app: App) {
   if game.is_won() {
     attempts = game.earlier.size.with_noun("attempt", "attempts")
     ui.text("Every word is true, after {attempts}!", style: Style { color: :green, bold: true })
+    news = if game.past_wins.entries.has(game.current) { "Found before." } else { "New!" }
+    total = catalog.true_version_counts[app.level]
+    ui.text("{news} {game.book().entries.size} of {total} found.", style: Style { color: :green })
   } else if game.loop_start() is some(start) {
     place = if start == 0 { "the start" } else { "attempt {start}" }
     ui.text("A loop! This is the same as {place}.", style: trail.loop_style)

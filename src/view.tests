@@ -1,5 +1,4 @@
 // A Session runs the view with no terminal.
-import ./catalog
 import ./english
 import ./model { Command, Model }
 import ./numbers
@@ -618,12 +617,22 @@ fn check_picture(screen: Str, expected: Model) {
   expect afloat.size == min(latest - first, 12) + 1 and Set.of(afloat).size == afloat.size
 }
 
+fn found_so_far(expected: Model) -> Text {
+  "{expected.book().size} of {catalog.true_version_counts[expected.level]} found"
+}
+
 fn check_win(screen: Str, expected: Model) {
   is_won = expected.is_won()
   expect screen.contains("Every word is true") == is_won
     and screen.contains("Still water") == is_won
   if is_won {
     expect screen.contains("true, after {expected.attempts()} attempt")
+    news = if expected.is_new_win() { "New!" } else { "Found before." }
+    expect screen.contains("{news} {found_so_far(expected)}.")
+    is_finished = expected.wins.all(wins => not wins.is_empty())
+    expect screen.contains("last lie") == is_finished or screen.contains("It's true already")
+  } else {
+    expect not screen.contains(" found.")
   }
 
   dots = List.filled_by(catalog.designs.size, level => {
@@ -686,12 +695,9 @@ fn Referee.win(edit self) {
   expect @model.is_won()
 }
 
-// The model can't solve a puzzle, so it's told which blank the hint chose.
 fn Referee.take_hint(edit self) {
   frame = @player.frame_after("?")
-  @model.selected = @player.app.selected
-  @model.typed.clear()
-  @model.is_offering_quit = false
+  @model.take_hint(@player.app.selected)
   check_screen(frame, @model)
 }
 
@@ -792,7 +798,8 @@ test "a win outlasts every key but a restart, and can then be won again" {
   expect signs_on(referee.player.press("")) == won
 
   referee.play(:restart)
-  expect not referee.player.press("").contains("●")
+  screen = referee.player.press("")
+  expect not screen.contains("Every word is true") and screen.count("●") == 1
   referee.win()
 }
 
@@ -936,4 +943,44 @@ test "a word of any length can be seen as it's typed and erased" {
   while referee.model.typed != "seven" { referee.play(:erase) }
   referee.play(:enter)
   expect referee.model.state().numbers == [5, 7]
+}
+
+const restart = "\x12"
+
+test "a win says whether its version is new, and the dot outlasts a restart" {
+  var player = Player()
+  expect player.press("four\r5").contains("New! 1 of 23 found.")
+  expect player.press(restart).contains("[●] ○")
+  expect player.press("5four\r").contains("Found before. 1 of 23 found.")
+  expect player.press(restart + "five\r1").contains("New! 2 of 23 found.")
+}
+
+test "Enter after a win passes over a solved puzzle that was restarted" {
+  var player = Player()
+  expect player.press("]4").contains("Every word is true")
+  screen = player.press(restart + "[four\r5\r")
+  expect screen.contains("3. No frills") and screen.contains("●  ● [○]")
+}
+
+test "the closing message counts puzzles that were solved and restarted" {
+  var player = Player()
+  for _ in 1..catalog.designs.size {
+    player.solve()
+    expect player.press("").contains("Press Enter for another puzzle.")
+    _ = player.press(restart + "]")
+  }
+
+  player.solve()
+  expect player.press("\r").contains("last lie") and player.app.level == catalog.designs.size - 1
+}
+
+test "a full book changes no hint, loop or win" {
+  var solved = Player(), fresh = Player()
+  _ = solved.press("]]four\r{restart}{down}one\rfour\r")
+  expect solved.press("").contains("2 of 2 found")
+  _ = solved.press(restart)
+  _ = fresh.press("]]")
+  for keys in ["?", "ten\r", "{up}?", "========", "?", restart] {
+    expect solved.press(keys).lines()[1..] == fresh.press(keys).lines()[1..]
+  }
 }
