@@ -16,6 +16,7 @@ pub type App {
   // The answer to the last key, if it needed one.
   pub notice: Text = "",
   pub is_confirming_quit: Bool = false,
+  pub is_book_open: Bool = false,
 }
   claim @level < @games.size and @selected < @games[@level].current.numbers.size
 

@@ -18,6 +18,7 @@ pub type Command =
   | next_puzzle
   | restart
   | escape
+  | book
 
 pub data State { numbers: List<Int>, padding: List<Size?> }
 
@@ -33,6 +34,7 @@ pub data Model {
   selected: Int = 0,
   typed: Text = "",
   is_offering_quit: Bool = false,
+  is_book_open: Bool = false,
 }
 
 pub fn Model.new() -> Model {
@@ -103,7 +105,7 @@ pub fn Model.is_new_win(self) -> Bool { @wins[@level].count(win => win.state == 
 pub fn Model.take_hint(edit self, blank: Int) {
   @selected = blank
   @typed.clear()
-  @is_offering_quit = false
+  (@is_offering_quit, @is_book_open) = (false, false)
   if not @is_won() { @aided_levels.add(@level) }
 }
 
@@ -114,10 +116,16 @@ pub fn Model.repeated_attempt(self) -> Size? {
 }
 
 pub fn Model.apply(edit self, command: Command) {
+  if @is_book_open {
+    @is_book_open = command is :up | :down
+    if command is :up | :down | :escape | :book { return }
+  }
+
   typed = replace(edit @typed, "")
   @is_offering_quit = command is :escape and typed.is_empty() and not @is_offering_quit
   match command {
     :escape => {}
+    :book => (@is_book_open, @typed) = (true, typed)
     :type_letters(letters) => if not @is_won() { @typed = typed + letters }
     :erase => if not typed.is_empty() { @typed = typed[..typed.size - 1] }
     :write(number) => @enter(typed + english.numbers[number])

@@ -3,7 +3,7 @@ import extra/term_ui as ui
 import extra/tui { Run, Style }
 import ./app { App }
 import ./board
-import ./catalog
+import ./book_page
 import ./trail
 
 // Every puzzle fits in this, whatever is written on its signs.
@@ -13,16 +13,24 @@ const full_rows = 24
 const key_help = [
   ("↑↓", "choose"),
   ("1-6", "pad"),
-  ("=", "copy count"),
+  ("=", "copy"),
   ("?", "hint"),
+  ("/", "book"),
   ("[ ]", "puzzle"),
   ("^R", "restart"),
   ("Esc", "quit"),
 ]
 
+const book_key_help = [("↑↓", "scroll"), ("/ or Esc", "close")]
+
 pub fn show(edit app: App) {
   ui.with_size((columns, rows) => ui.column(height: :fill, padding: (1, 0), () => {
     header(app)
+    if app.is_book_open {
+      book_page.show(app)
+      return show_keys(book_key_help)
+    }
+
     ui.row(height: :fill, gap: 1, () => {
       play_area(app, rows)
       trail.show(app.game())
@@ -38,7 +46,11 @@ pub fn show(edit app: App) {
   }))
 
   if app.is_confirming_quit { quit_dialog() }
-  ui.intercept_keys(event => answer_quit_offer(edit app, event) or handle_key(edit app, event))
+  ui.intercept_keys(event => {
+    answer_quit_offer(edit app, event)
+      or handle_book_key(edit app, event)
+      or handle_key(edit app, event)
+  })
 }
 
 fn quit_dialog() {
@@ -61,6 +73,21 @@ fn answer_quit_offer(edit app: App, event: tui.Event) -> Bool {
   true
 }
 
+// Returns false for a key that isn't the book's, which closes it and does its usual job.
+fn handle_book_key(edit app: App, event: tui.Event) -> Bool {
+  if not app.is_book_open or event is not :key(_, _) { return false }
+  match event {
+    :key(:up, _) => book_page.scroll(app, -1)
+    :key(:down, _) => book_page.scroll(app, 1)
+    else => {
+      app.is_book_open = false
+      return event is :key(:escape, _) | :key(:char('/'), :plain)
+    }
+  }
+
+  true
+}
+
 // Letters are for number words, so no command is one. Returns false for a key that isn't ours.
 fn handle_key(edit app: App, event: tui.Event) -> Bool {
   app.notice.clear()
@@ -69,6 +96,7 @@ fn handle_key(edit app: App, event: tui.Event) -> Bool {
     :key(:char(char), :plain) if char is '1'..='9' => app.toggle_padding(Int(char) - Int('1'))
     :key(:char('='), :plain) => app.copy_count()
     :key(:char('?'), :plain) => app.give_hint()
+    :key(:char('/'), :plain) => app.is_book_open = true
     :key(:char('['), :plain) | :key(:page_up, _) => app.move_level(-1)
     // Esc and [ arrive like this if they come together.
     :key(:char('['), :alt) => app.move_level(-1)
@@ -115,8 +143,7 @@ fn status(app: App) {
     attempts = game.earlier.size.with_noun("attempt", "attempts")
     ui.text("Every word is true, after {attempts}!", style: Style { color: :green, bold: true })
     news = if game.past_wins.entries.has(game.current) { "Found before." } else { "New!" }
-    total = catalog.true_version_counts[app.level]
-    ui.text("{news} {game.book().entries.size} of {total} found.", style: Style { color: :green })
+    ui.text("{news} {book_page.tally(app)}.", style: Style { color: :green })
   } else if game.loop_start() is some(start) {
     place = if start == 0 { "the start" } else { "attempt {start}" }
     ui.text("A loop! This is the same as {place}.", style: trail.loop_style)

@@ -1,8 +1,10 @@
 // A Session runs the view with no terminal.
+import ./catalog
 import ./english
 import ./model { Command, Model }
 import ./numbers
 import ./solver
+import ./winning { win_with }
 
 const up = "\x1b[A"
 const down = "\x1b[B"
@@ -408,6 +410,7 @@ fn keys_for(command: Command) -> Text {
     :next_puzzle => "]"
     :restart => "\x12"
     :escape => escape
+    :book => "/"
   }
 }
 
@@ -417,6 +420,9 @@ fn check_screen(frame: tui.Frame, expected: Model) {
 
   // The offer covers part of the screen, so the rest is checked once it has closed.
   if expected.is_offering_quit { return }
+  check_dots(screen, expected)
+  expect screen.contains("Best:") == expected.is_book_open
+  if expected.is_book_open { return check_book(screen, expected) }
   expect signs_on(screen) == expected.signs()
   check_sign_names(screen, expected)
   check_counts(screen, expected)
@@ -634,7 +640,33 @@ fn check_win(screen: Str, expected: Model) {
   } else {
     expect not screen.contains(" found.")
   }
+}
 
+// The lines inside the book's border, without its scroll bar.
+fn book_lines(screen: Str) -> List<Text> {
+  inside = screen.lines().filter_map(line => line.strip_prefix(" │"))
+  inside.map(line => single_spaced(line.cut_text("│").0.replace("┃", "")))
+}
+
+fn unwrapped(lines: [Text]) -> Text { single_spaced(lines.join(" ")).replace("- ", "-") }
+
+fn check_book(screen: Str, expected: Model) {
+  expect screen.lines()[1].contains(catalog.designs[expected.level].title)
+  best: Text = match expected.best() {
+    none => "none yet"
+    some(1) => "1 attempt"
+    some(attempts) => "{attempts} attempts"
+  }
+
+  lines = book_lines(screen)
+  expect lines[..2] == [found_so_far(expected), "Best: {best}"]
+
+  // A longer book may not all be in view.
+  (shown, whole) = (unwrapped(lines[2..]), expected.book().map(signs => signs.join(" ")).join(" "))
+  expect if expected.book().size <= 3 { shown == whole } else { whole.contains(shown) }
+}
+
+fn check_dots(screen: Str, expected: Model) {
   dots = List.filled_by(catalog.designs.size, level => {
     dot = if expected.is_solved(level) { "●" } else { "○" }
     if level == expected.level { "[{dot}]" } else { "{dot}" }
@@ -655,6 +687,10 @@ fn check_loop(screen: Str, expected: Model) {
   }
 }
 
+fn Referee.close_book(edit self) {
+  if @model.is_book_open { @play(:book) }
+}
+
 fn Referee.select(edit self, blank: Int) {
   while @model.selected != blank { @play(:down) }
 }
@@ -666,6 +702,7 @@ fn Referee.pad_sign(edit self, word: Int, sign: Size) {
 
 // Changes the signs to this state, unless they come true on the way.
 fn Referee.go_to(edit self, target: model.State) {
+  @close_book()
   while not @model.typed.is_empty() { @play(:erase) }
   for word, place in target.padding {
     if @model.state().padding[word] is some(sign) and place != sign { @pad_sign(word, sign) }
@@ -719,6 +756,7 @@ type Step =
   | previous_puzzle
   | next_puzzle
   | escape
+  | book
 
 fn Referee.take_step(edit self, step: Step) {
   match step {
@@ -736,6 +774,7 @@ fn Referee.take_step(edit self, step: Step) {
     :previous_puzzle => @play(:previous_puzzle)
     :next_puzzle => @play(:next_puzzle)
     :escape => @play(:escape)
+    :book => @play(:book)
   }
 }
 
@@ -824,19 +863,20 @@ test "no number word quits or is changed by a stray Esc" {
   }
 }
 
+// Leaves out Ctrl-C too.
+fn keys_except(left_out: [Str]) -> List<Text> {
+  sequences = ["[A", "[B", "[C", "[D", "[Z", "[5~", "[6~", "[H", "[3~", "OP"]
+  ascii = List.filled_by(128, byte => "{Char(u8(byte))}")
+  keys = sequences.map(sequence => escape + sequence) + ["é"] + ascii
+  keys.filter(key => key != "\x03" and not left_out.has(key))
+}
+
 test "any key but q and Esc closes the offer, and does what it would have done" {
   // A fresh sign, one that's showing a hint, one that's won, and a pair of signs.
   before = each("", "=?", "five\rfour\r1", "]]]]]]1")
-  sequences = ["[A", "[B", "[C", "[D", "[Z", "[5~", "[6~", "[H", "[3~", "OP"]
-  var keys = sequences.map(sequence => escape + sequence) + ["é"]
-  for byte in 0..128 {
-    char = Char(u8(byte))
-    if char is not 'q' | 'Q' | '\x1b' | '\x03' { keys.push("{char}") }
-  }
-
   var start = Player()
   _ = start.press(before)
-  for key in keys {
+  for key in keys_except(["q", "Q", escape]) {
     var plain = Player { app: start.app, session: ui.Session.new((80, 24)) }
     var stray = Player { app: start.app, session: ui.Session.new((80, 24)) }
     expect stray.press(escape).contains("Quit?")
@@ -982,5 +1022,109 @@ test "a full book changes no hint, loop or win" {
   _ = fresh.press("]]")
   for keys in ["?", "ten\r", "{up}?", "========", "?", restart] {
     expect solved.press(keys).lines()[1..] == fresh.press(keys).lines()[1..]
+  }
+}
+
+test "the book lists each version once, oldest first" {
+  screen = screen_after("four\r5{restart}5four\r{restart}five\r1/")
+  expect book_lines(screen).filter(line => not line.is_empty()) == [
+    "2 of 23 found",
+    "Best: 2 attempts",
+    "This green notice contains five e's and four t's.",
+    "This honest notice contains five e's and five t's.",
+  ]
+}
+
+test "an aided win enters the book, and only an unaided one sets the best" {
+  var player = Player()
+  expect book_lines(player.press("]]?four\r/"))[..2] == ["1 of 2 found", "Best: none yet"]
+  expect book_lines(player.press("{restart}four\r/"))[..2] == ["1 of 2 found", "Best: 1 attempt"]
+  expect player.press("{restart}{down}one\rfour\r").contains("true, after 2 attempts")
+  expect book_lines(player.press("/"))[..2] == ["2 of 2 found", "Best: 1 attempt"]
+}
+
+test "an empty book shows no version, and a word typed into it goes on the sign" {
+  var player = Player()
+  lines = book_lines(player.press("]4{restart}[four\r5\r/"))
+  expect lines.filter(line => not line.is_empty()) == ["0 of 2 found", "Best: none yet"]
+  expect signs_on(player.press("four\r")) == ["No frills here: only four r's and two t's."]
+}
+
+test "Esc or / closes the book and does nothing else" {
+  var player = Player()
+  before = player.press(each("", "tw"))
+  _ = player.press("/{down}{down}{up}")
+  expect player.press(each(escape, "/")) == before
+}
+
+test "any other key closes the book, and does what it would have done" {
+  var start = Player()
+  _ = start.press(each("", "tw", "five\rfour\r1", "]]]]]]1"))
+  for key in keys_except([up, down, escape, "/"]) {
+    var plain = Player { app: start.app, session: ui.Session.new((80, 24)) }
+    var reading = Player { app: start.app, session: ui.Session.new((80, 24)) }
+    expect reading.press("/").contains("Best:")
+    expect reading.press(key) == plain.press(key) and reading.app == plain.app
+  }
+}
+
+test "neither a paste nor a resize closes the book" {
+  var player = Player()
+  book = player.press("/")
+  expect player.press("\x1b[200~six\r\x1b[201~") == book
+  player.session.resize((100, 30))
+  expect player.press("").contains("Best:")
+}
+
+test "the line of keys names the book, and is all there" {
+  keys = screen_after("").lines()[23]
+  expect keys.contains("/ book") and keys.trim().ends_with("Esc quit")
+}
+
+test "every win fits in 80 by 24, and scrolling a full book shows each entry whole" {
+  set_time_limit(120s)
+  var player = Player()
+  _ = player.press("]".repeat(each(0..catalog.designs.size)))
+  text = player.app.game().puzzle.wording
+  versions = solver.true_versions(text)
+  var entries = List<Text>()
+  for version in versions {
+    win_with(edit player.app, version)
+    screen = player.press("")
+    signs = List.filled_by(text.signs.size, sign => text.sentence(version, sign))
+    entries.push(signs.join(" "))
+    expect signs_on(screen) == signs and not screen.contains("…")
+    expect screen.contains("New! {entries.size} of {versions.size} found.")
+    expect screen.contains("Press Enter for another puzzle.")
+  }
+
+  first_page = player.press("/")
+  var page = copy first_page, steps = 0
+  for entry in entries {
+    while not unwrapped(book_lines(page)).contains(entry) {
+      expect replace(edit page, player.press(down)) != page
+      steps += 1
+    }
+  }
+
+  // It stops at each end, and opens at the top again.
+  last_page = player.press(down)
+  expect player.press(down) == last_page and player.press(up.repeat(steps + 2)) == first_page
+  _ = player.press("{down}/")
+  expect player.press("/") == first_page
+}
+
+test "the longest win isn't cut off in a window of 80 by 24 or more" {
+  var player = Player()
+  _ = player.press("]".repeat(each(0..catalog.designs.size)))
+  text = player.app.game().puzzle.wording
+  longest = solver.true_versions(text).max_by(version => {
+    List.filled_by(text.signs.size, sign => text.sentence(version, sign).size).sorted().reversed()
+  })
+
+  win_with(edit player.app, longest else panic("there's no true version"))
+  for keys in ["", "?"] {
+    _ = player.press(keys)
+    player.check_windows()
   }
 }
