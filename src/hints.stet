@@ -4,7 +4,7 @@ part proofs/hints
 import ./game { Game }
 import ./numbers { Number }
 import ./solver
-import ./wording { Version }
+import ./wording { Version, are_alike, attempts_between, distance }
 
 // A word is added or moved to `sign`, or removed from it.
 pub type Hint =
@@ -41,24 +41,6 @@ fn nearest_win(game: Game) -> Version {
     else panic("the solver missed the issued solution")
   if not (text.allows(nearest) and text.is_true(nearest)) { panic("the solver was wrong") }
   nearest
-}
-
-// The fewest attempts that turn one version into the other, since each changes one number or one
-// word's place.
-fn distance(from: Version, to: Version) -> Int {
-  require from.numbers.size == to.numbers.size and from.padding.size == to.padding.size
-  claim result == attempts_between(from, to)
-
-  differences(from.numbers, to.numbers) + differences(from.padding, to.padding)
-}
-
-fn differences<T: Equal>(these: [T], those: [T]) -> Size {
-  var count = 0
-  for index, item in these {
-    if item != those[index] { count += 1 }
-  }
-
-  count
 }
 
 fn step_toward(from: Version, to: Version) -> Hint? {

@@ -173,3 +173,21 @@ pub fn Wording.is_true(self, version: Version) -> Bool {
 
   true
 }
+
+// The fewest attempts that turn one version into the other, since each changes one number or one
+// word's place.
+pub fn distance(from: Version, to: Version) -> Int {
+  require from.numbers.size == to.numbers.size and from.padding.size == to.padding.size
+  claim result == attempts_between(from, to)
+
+  differences(from.numbers, to.numbers) + differences(from.padding, to.padding)
+}
+
+fn differences<T: Equal>(these: [T], those: [T]) -> Size {
+  var count = 0
+  for index, item in these {
+    if item != those[index] { count += 1 }
+  }
+
+  count
+}

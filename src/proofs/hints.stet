@@ -1,23 +1,6 @@
 // What it means for a win to be the nearest, and for a hint to lead toward it.
 part of hints
 
-spec fn unequal_places<T: Exact + Equal>(these: [T], those: [T]) -> Int {
-  require these.size == those.size
-
-  range_list(0, these.size).sum(index => Int(these[index] != those[index]))
-}
-
-// Each attempt changes one number or one word's place, so no way from one to the other is shorter.
-spec fn attempts_between(from: Version, to: Version) -> Int {
-  require are_alike(from, to)
-
-  unequal_places(from.numbers, to.numbers) + unequal_places(from.padding, to.padding)
-}
-
-spec fn are_alike(one: Version, other: Version) -> Bool {
-  one.numbers.size == other.numbers.size and one.padding.size == other.padding.size
-}
-
 spec fn is_nearest_win(game: Game, goal: Version) -> Bool {
   text = game.puzzle.wording
   text.allows(goal) and text.tells_truth(goal) and every other: Version {

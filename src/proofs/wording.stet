@@ -1,4 +1,4 @@
-// Lemmas about a sign's text and its counts.
+// Lemmas about a sign's text and its counts, and about how far apart two versions are.
 part of wording
 
 proof fn joining_keeps_text(pieces: [Piece]) {
@@ -70,4 +70,21 @@ proof fn blanks_add_up(text: Wording, version: Version, sign: Size, letter: Lett
   )
 
   if end > 0 { blanks_add_up(text, version, sign, letter, end - 1) }
+}
+
+spec fn unequal_places<T: Exact + Equal>(these: [T], those: [T]) -> Int {
+  require these.size == those.size
+
+  range_list(0, these.size).sum(index => Int(these[index] != those[index]))
+}
+
+// Each attempt changes one number or one word's place, so no way from one to the other is shorter.
+pub spec fn attempts_between(from: Version, to: Version) -> Int {
+  require are_alike(from, to)
+
+  unequal_places(from.numbers, to.numbers) + unequal_places(from.padding, to.padding)
+}
+
+pub spec fn are_alike(one: Version, other: Version) -> Bool {
+  one.numbers.size == other.numbers.size and one.padding.size == other.padding.size
 }
