@@ -1,6 +1,6 @@
 // The state of the interface, and what each command does to it. It knows nothing about the screen.
 import ./catalog
-import ./game { Game, Refusal }
+import ./game { Game, Refusal, SavedGame }
 import ./hints
 import ./numbers { Number }
 import ./wording { Blank }
@@ -64,6 +64,16 @@ pub fn App.new() -> App {
 
   var app = App { games: List.filled_by(catalog.designs.size, level => Game(catalog.issue(level))) }
   app.open(0)
+  app
+}
+
+// Returns none unless there's a game for each puzzle, and each keeps to its puzzle's rules.
+pub fn App.resume(saved: [SavedGame], level: Size) -> App? {
+  if saved.size != catalog.designs.size or level >= saved.size { return none }
+  var games = List<Game>()
+  for index, game in saved { games.push(try Game.resume(catalog.issue(index), game)) }
+  var app = App { games }
+  app.open(level)
   app
 }
 

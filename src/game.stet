@@ -2,7 +2,7 @@
 import ./book { Book }
 import ./numbers { Number }
 import ./puzzle { Puzzle }
-import ./wording { Version }
+import ./wording { Version, distance }
 
 pub type Refusal = already_won | unchanged | too_much_padding
 
@@ -38,12 +38,43 @@ pub type Game {
     if fails or (old self).is_won() { identical(self, old self) }
   }
 
+// All of a game but its puzzle. One that's read from a file may break any rule.
+pub data SavedGame { earlier: List<Version>, current: Version, is_aided: Bool, past_wins: Book }
+
 pub fn Game.new(take puzzle: Puzzle) -> Game {
   claim result.current == puzzle.start and result.earlier.is_empty()
   claim identical(result.puzzle, puzzle) and not result.is_won()
   claim result.past_wins == Book {} and not result.is_aided
 
   Game { current: puzzle.start, puzzle }
+}
+
+pub fn Game.saved(self) -> SavedGame {
+  SavedGame { earlier: @earlier, current: @current, is_aided: @is_aided, past_wins: @past_wins }
+}
+
+// Returns none if playing by the rules couldn't have led to this.
+pub fn Game.resume(take puzzle: Puzzle, take saved: SavedGame) -> Game? {
+  SavedGame { earlier, current, is_aided, past_wins } = take saved
+  if not (is_possible_history(puzzle, earlier + [current]) and past_wins.is_possible(puzzle)) {
+    return none
+  }
+
+  Game { puzzle, current, earlier, is_aided, past_wins }
+}
+
+fn is_possible_history(puzzle: Puzzle, versions: [Version]) -> Bool {
+  text = puzzle.wording
+  if versions.first() != puzzle.start or not versions.all(version => text.allows(version)) {
+    return false
+  }
+
+  for attempt in 1..versions.size {
+    before = versions[attempt - 1]
+    if text.is_true(before) or distance(before, versions[attempt]) != 1 { return false }
+  }
+
+  true
 }
 
 // Forgets the attempts and the hints, and keeps the book.

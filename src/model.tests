@@ -4,7 +4,8 @@ import ./catalog
 import ./english
 import ./wording { Wording }
 
-// What the player can do. A `write` is a whole word and then Enter.
+// What the player can do. A `write` is a whole word and then Enter, and `come_back` is quitting and
+// starting again.
 pub type Command =
   | type_letters(Text)
   | erase
@@ -19,6 +20,7 @@ pub type Command =
   | restart
   | escape
   | book
+  | come_back
 
 pub data State { numbers: List<Int>, padding: List<Size?> }
 
@@ -125,6 +127,7 @@ pub fn Model.apply(edit self, command: Command) {
   @is_offering_quit = command is :escape and typed.is_empty() and not @is_offering_quit
   match command {
     :escape => {}
+    :come_back => @open(@level)
     :book => (@is_book_open, @typed) = (true, typed)
     :type_letters(letters) => if not @is_won() { @typed = typed + letters }
     :erase => if not typed.is_empty() { @typed = typed[..typed.size - 1] }

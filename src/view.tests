@@ -3,6 +3,7 @@ import ./catalog
 import ./english
 import ./model { Command, Model }
 import ./numbers
+import ./progress
 import ./solver
 import ./winning { win_with }
 
@@ -22,6 +23,12 @@ fn Player.press(edit self, keys: Str) -> Text { @frame_after(keys).text() }
 fn Player.frame_after(edit self, keys: Str) -> tui.Frame {
   @session.send_keys(keys, uses_alt: false)
   @session.render((edit provider) => with ui.View = edit provider { show(edit @app) })
+}
+
+// Starts a new run from this one's save.
+fn Player.come_back(edit self) {
+  @app = progress.decode(progress.encode(@app))
+  @session = ui.Session.new((80, 24))
 }
 
 fn screen_after(keys: Str) -> Text {
@@ -392,6 +399,7 @@ fn Referee.new(level: Int) -> Referee {
 
 fn Referee.play(edit self, command: Command) {
   @model.apply(command)
+  if command is :come_back { @player.come_back() }
   check_screen(@player.frame_after(keys_for(command)), @model)
   expect not @player.session.has_quit()
 }
@@ -411,6 +419,7 @@ fn keys_for(command: Command) -> Text {
     :restart => "\x12"
     :escape => escape
     :book => "/"
+    :come_back => ""
   }
 }
 
@@ -757,6 +766,7 @@ type Step =
   | next_puzzle
   | escape
   | book
+  | come_back
 
 fn Referee.take_step(edit self, step: Step) {
   match step {
@@ -775,6 +785,7 @@ fn Referee.take_step(edit self, step: Step) {
     :next_puzzle => @play(:next_puzzle)
     :escape => @play(:escape)
     :book => @play(:book)
+    :come_back => @play(:come_back)
   }
 }
 
@@ -1126,5 +1137,28 @@ test "the longest win isn't cut off in a window of 80 by 24 or more" {
   for keys in ["", "?"] {
     _ = player.press(keys)
     player.check_windows()
+  }
+}
+
+test "coming back at any point changes no attempt, loop, win, book or best" {
+  var referee = Referee(each(0..catalog.designs.size))
+  steps: List<Step> = [
+    :hint,
+    :win,
+    :restart,
+    :write(50),
+    :go_back(0),
+    :begin_word(7),
+    :win,
+    :restart,
+    :win,
+    :hint,
+    :restart,
+    :pad(0),
+    :win,
+    :enter,
+  ]
+  for step in steps {
+    for next in [step, :come_back, :book, :come_back] { referee.take_step(next) }
   }
 }
