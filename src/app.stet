@@ -5,6 +5,8 @@ import ./hints
 import ./numbers { Number }
 import ./wording { Blank }
 
+pub type Saving = off | working
+
 pub type App {
   // One for each puzzle, so that leaving a puzzle loses nothing.
   pub readonly games: List<Game>,
@@ -17,6 +19,7 @@ pub type App {
   pub notice: Text = "",
   pub is_confirming_quit: Bool = false,
   pub is_book_open: Bool = false,
+  pub saving: Saving = :off,
 }
   claim @level < @games.size and @selected < @games[@level].current.numbers.size
 

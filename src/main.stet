@@ -4,43 +4,78 @@
 import cli
 import io
 import screen_io { ScreenIo }
+import settings
+import system { Setting, unquoted_line }
 import terminal
 import extra/term_ui as ui
 import ./app { App }
 import ./keyboard { Keyboard }
+import ./save_file { SaveFile }
 import ./view
 
 // A word puzzle: make each sign tell the truth about its own letters.
-data Options is cli.Cli {}
+data Options {
+  save: cli.File?,  // keep progress in this file, instead of ~/.local/state/sentence/progress
+  no_save: Bool,    // start fresh, and read and write nothing
+}
+
+Options is cli.Cli { save as "--save PATH" }
 
 // How long the program has to finish after a signal such as SIGTERM.
 const time_to_stop = 5s
 
-// Takes over the terminal, runs the view until it ends, and then puts the terminal back.
-fn run_on_screen(edit app: App) -> ui.Ending {
+// Runs the view until it ends, on a terminal that has been taken over.
+fn run_view(edit app: App) -> ui.Ending {
   options = ui.Options { uses_mouse: false, uses_alt: false }
-  (ending, received) = terminal.full_screen(time_to_stop, screen => with ScreenIo = screen.io() {
-    with ScreenIo = Keyboard {} {
-      ui.run(edit app, options, (edit draft, edit provider) => with ui.View = edit provider {
-        view.show(edit draft)
-      })
-    }
-  })
-
-  // If a signal stopped the program, it exits by that signal once main has returned.
-  if received is some(signal) { Signals.exit_with_signal(signal) }
-  ending
+  with ScreenIo = Keyboard {} {
+    ui.run(edit app, options, (edit draft, edit provider) => with ui.View = edit provider {
+      view.show(edit draft)
+    })
+  }
 }
 
-fn main() -> u8 {
-  _ = cli.read<Options>("sentence") catch e { return cli.report(e) }
-  var app = App.new()
-  ending = run_on_screen(edit app) catch e {
+// Takes over the terminal, plays, and then puts the terminal back. Returns the exit status.
+fn play(take app: App, file: SaveFile?) -> u8 {
+  (ending, received) = terminal.full_screen(time_to_stop, screen => with ScreenIo = screen.io() {
+    save = file else return run_view(edit app)
+    app.saving = :working
+    ending = run_view(edit app)
+
+    // Signals are still being caught here, so one can't cut this short.
+    as_cleanup(() => save.write(app)) catch e {
+      Log.line("sentence: your progress wasn't saved: {e}")
+    }
+
+    ending
+  }) catch e {
     return io.report(1, "sentence: can't use the terminal: {e}")
   }
 
+  // If a signal stopped the program, it exits by that signal once main has returned.
+  if received is some(signal) { Signals.exit_with_signal(signal) }
   match ending {
     :quit => 0
     :interrupted => 130  // as a shell reports Ctrl-C
   }
+}
+
+fn save_place(options: Options) -> Setting? {
+  options.save?.setting()
+    else settings.text("XDG_STATE_HOME/sentence/progress")
+    else settings.text("HOME/.local/state/sentence/progress")
+}
+
+fn refuse(path: Str, reason: Str) -> u8 {
+  message = "can't use the save {path}: {reason}. To play without it, pass --no-save."
+  io.report(1, "sentence: {unquoted_line(message)}")
+}
+
+pub fn main() -> u8 {
+  options = cli.read<Options>("sentence") catch e { return cli.report(e) }
+  if options.no_save { return play(App.new(), none) }
+
+  place =
+    save_place(options) else return refuse("~/.local/state/sentence/progress", "HOME isn't set")
+  (file, app) = save_file.open(place) catch refusal { return refuse(place, refusal.reason()) }
+  play(app, take file)
 }

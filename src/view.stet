@@ -45,7 +45,7 @@ pub fn show(edit app: App) {
     }
   }))
 
-  if app.is_confirming_quit { quit_dialog() }
+  if app.is_confirming_quit { quit_dialog(app) }
   ui.intercept_keys(event => {
     answer_quit_offer(edit app, event)
       or handle_book_key(edit app, event)
@@ -53,8 +53,9 @@ pub fn show(edit app: App) {
   })
 }
 
-fn quit_dialog() {
-  ui.dialog("quit", "Quit? Your progress isn't saved.", () => {
+fn quit_dialog(app: App) {
+  verb = if app.saving is :working { "is" } else { "isn't" }
+  ui.dialog("quit", "Quit? Your progress {verb} saved.", () => {
     show_keys([("q", "quit"), ("Esc", "keep playing")])
   })
 }

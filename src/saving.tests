@@ -1,0 +1,219 @@
+// These tests run whole games on a simulated machine, each on a terminal of its own.
+import file_details
+import unix
+import extra/tui
+import server/scenarios {
+  HostProcess, main_host, read_file_bytes, run_command, set_disk_fault, start_command, wait,
+  write_file,
+}
+import ./main
+
+const usual_save = "/home/me/.local/state/sentence/progress"
+const restart = "\x12"
+const down = "\x1b[B"
+
+fn on_a_machine(variables: [Str] = ["HOME=/home/me"], scene: fn()) {
+  scenarios.run(main.main, autostart: false, settings: variables, scene)
+}
+
+fn screen(game: HostProcess) -> Text {
+  var pane = tui.Pane.new(80, 24, 0)
+  _ = pane.push(game.terminal_output().bytes)
+  pane.frame(0).text()
+}
+
+// Types the keys, and waits for the screen to show the text.
+fn press(game: HostProcess, keys: Str, expected: Str) {
+  game.type_text(keys)
+  wait(400ms)
+  expect screen(game).contains(expected)
+}
+
+fn start_game(expected: Str, arguments: Str = "") -> HostProcess {
+  game = start_command(arguments, has_terminal: true)
+  press(game, "", expected)
+  game
+}
+
+fn quit(game: HostProcess) {
+  game.type_text("\x1bq")
+  expect game.wait_for_exit(1s) == 0
+}
+
+fn expect_refusal(reason: Str, path: Str = usual_save, arguments: Str = "") {
+  before = read_file_bytes(path)
+  ended = run_command(arguments)
+  expect ended.exit_code == 1 and ended.stdout == "" and ended.stderr.lines().size == 1
+  expect [path, reason, "--no-save"].all(part => ended.stderr.contains(part))
+  expect read_file_bytes(path) == before
+}
+
+const fresh_sign = "This notice contains five e's and three t's."
+
+test "attempts and loops outlast quitting and Ctrl-C" with scenarios {
+  on_a_machine(() => {
+    first = start_game(fresh_sign)
+    press(first, "===\x1b", "Quit? Your progress is saved.")
+    first.type_text("q")
+    expect first.wait_for_exit(1s) == 0
+
+    second = start_game("This notice contains four e's and four t's.")
+    expect ["0: 5 3", "1: 5 5", "2: 4 5", "3: 4 4"].all(line => screen(second).contains(line))
+    press(second, "====", "A loop! This is the same as attempt 1.")
+    expect screen(second).contains("An eddy of 6 attempts")
+    second.type_text("\x03")
+    expect second.wait_for_exit(1s) == 130
+
+    third = start_game("A loop! This is the same as attempt 1.")
+    expect screen(third).contains("An eddy of 6 attempts")
+  })
+}
+
+fn win_three_times() {
+  game = start_game(fresh_sign)
+  press(game, "four\r5", "New! 1 of 23 found.")
+  press(game, restart, "[●]")
+  press(game, "5four\r", "Found before. 1 of 23 found.")
+  press(game, "{restart}five\r1", "New! 2 of 23 found.")
+  quit(game)
+}
+
+test "a win's message, the book and the best outlast quitting" with scenarios {
+  on_a_machine(() => {
+    win_three_times()
+    game = start_game("New! 2 of 23 found.")
+    press(game, "/", "Best: 2 attempts")
+    (before, after) = screen(game).cut_text("This green notice contains five e's and four t's.")
+    expect before.contains("2 of 23 found")
+    expect (after else "").contains("This honest notice contains five e's and five t's.")
+  })
+}
+
+test "a hint in an earlier run aids a win" with scenarios {
+  on_a_machine(() => {
+    first = start_game(fresh_sign)
+    press(first, "]]?", "Hint:")
+    quit(first)
+
+    game = start_game("3. No frills")
+    press(game, "four\r", "true, after 1 attempt!")
+    for (keys, found, best) in [
+      ("", 1, "none yet"),
+      ("{restart}four\r", 1, "1 attempt"),
+      ("{restart}{down}one\rfour\r", 2, "1 attempt"),
+    ] {
+      press(game, "{keys}/", "Best: {best}")
+      expect screen(game).contains("{found} of 2 found")
+    }
+  })
+}
+
+test "SIGTERM and a hangup lose nothing" with scenarios {
+  signal: unix.SignalKind = each(:term, :hup)
+  on_a_machine(() => {
+    game = start_game(fresh_sign)
+    press(game, "===", "3: 4 4")
+    game.signal(signal)
+    expect game.wait_for_exit(1s) is not none
+    _ = start_game("3: 4 4")
+  })
+}
+
+test "the save is where the option or the variables say, and missing folders are made"
+    with scenarios {
+  (variable, arguments, path) = each(
+    ("XDG_STATE_HOME=", "", usual_save),
+    ("XDG_STATE_HOME=/var/state", "", "/var/state/sentence/progress"),
+    ("XDG_STATE_HOME=/var/state", "--save /new/folder/mine", "/new/folder/mine"),
+    ("XDG_STATE_HOME=", "--save mine", "mine"),
+  )
+
+  on_a_machine(["HOME=/home/me", variable], () => {
+    game = start_game(fresh_sign, arguments)
+    press(game, "=", "1: 5 5")
+    quit(game)
+    expect read_file_bytes(path) is not none
+    expect (read_file_bytes(usual_save) is not none) == (path == usual_save)
+    _ = start_game("1: 5 5", arguments)
+  })
+}
+
+test "an empty save is a fresh start" with scenarios {
+  on_a_machine(() => {
+    write_file(usual_save, "")
+    _ = start_game(fresh_sign)
+  })
+}
+
+test "a damaged save is refused, and --no-save leaves it alone too" with scenarios {
+  is_cut = each(true, false)
+  arguments = each("--no-save", "--no-save --save {usual_save}")
+  on_a_machine(() => {
+    win_three_times()
+    whole = read_file_bytes(usual_save) else panic("there's no save")
+    damaged = if is_cut { whole[..whole.size / 2] } else { "hello".bytes }
+    write_file(usual_save, damaged)
+    expect_refusal("damaged")
+
+    game = start_game(fresh_sign, arguments)
+    press(game, "=\x1b", "Quit? Your progress isn't saved.")
+    game.type_text("q")
+    expect game.wait_for_exit(1s) == 0 and read_file_bytes(usual_save) == damaged
+  })
+}
+
+test "--no-save makes no file or folder" with scenarios {
+  on_a_machine(() => {
+    game = start_game(fresh_sign, "--no-save --save new/mine")
+    press(game, "=", "1: 5 5")
+    quit(game)
+    expect main_host().edit_disk(disk => disk.files.is_empty() and not disk.is_folder("new"))
+  })
+}
+
+test "a save that can't be read or written is refused" with scenarios {
+  (mode, reason) = each((0o200, "can't be read"), (0o400, "can't be written"))
+  on_a_machine(() => {
+    win_three_times()
+    main_host().run_function(() => file_details.chmod(usual_save, mode) catch e { panic("{e}") })
+    expect_refusal(reason)
+  })
+}
+
+test "so is one on a full disk, one that's a folder, and one with nowhere to be" with scenarios {
+  on_a_machine(["HOME="], () => {
+    expect_refusal("HOME isn't set", ".local/state/sentence/progress")
+    write_file("folder/file", "")
+    expect_refusal("can't be read", "folder", "--save folder")
+    expect_refusal("can't be written", "folder/file/mine", "--save folder/file/mine")
+    set_disk_fault(:full)
+    expect_refusal("can't be written", "mine", "--save mine")
+  })
+}
+
+test "a save that's in use is refused by any name, and the first game plays on" with scenarios {
+  on_a_machine(() => {
+    first = start_game(fresh_sign)
+    press(first, "=", "1: 5 5")
+    expect_refusal("in use")
+    main_host()
+      .run_function(() => file_details.make_symlink(usual_save, "link") catch e { panic("{e}") })
+    expect_refusal("in use", "link", "--save link")
+
+    third = start_game(fresh_sign, "--save {usual_save}2")
+    press(third, "]", "2. Wet paint")
+    press(first, "==", "3: 4 4")
+    for game in [first, third] { quit(game) }
+    _ = start_game("3: 4 4")
+    _ = start_game("2. Wet paint", "--save {usual_save}2")
+  })
+}
+
+test "of several games that start together, just one gets the save" with scenarios {
+  on_a_machine(() => {
+    games = List.filled_by(3, _ => start_command("", has_terminal: true))
+    wait(1s)
+    expect games.count(game => game.exit_code() == 1 and game.stderr().contains("in use")) == 2
+    expect games.count(game => screen(game).contains(fresh_sign)) == 1
+  })
+}
