@@ -5,7 +5,7 @@ import ./hints
 import ./numbers { Number }
 import ./wording { Blank }
 
-pub type Saving = off | working
+pub type Saving = off | working | failing
 
 pub type App {
   // One for each puzzle, so that leaving a puzzle loses nothing.

@@ -6,9 +6,11 @@ import io
 import screen_io { ScreenIo }
 import settings
 import system { Setting, unquoted_line }
+import tasks
 import terminal
 import extra/term_ui as ui
 import ./app { App }
+import ./autosave { Autosave, Backlog }
 import ./keyboard { Keyboard }
 import ./save_file { SaveFile }
 import ./view
@@ -24,29 +26,42 @@ Options is cli.Cli { save as "--save PATH" }
 // How long the program has to finish after a signal such as SIGTERM.
 const time_to_stop = 5s
 
-// Runs the view until it ends, on a terminal that has been taken over.
-fn run_view(edit app: App) -> ui.Ending {
-  options = ui.Options { uses_mouse: false, uses_alt: false }
+// Runs the view until it ends, on a terminal that has been taken over. `before_pass` sees each
+// change.
+fn run_view(edit app: App, before_pass: concurrent fn(edit App)) -> ui.Ending {
+  options = ui.Options { uses_mouse: false, uses_alt: false, redraw_on: autosave.status_changed }
   with ScreenIo = Keyboard {} {
     ui.run(edit app, options, (edit draft, edit provider) => with ui.View = edit provider {
+      before_pass(edit draft)
       view.show(edit draft)
     })
+  }
+}
+
+fn run_and_save(edit app: App, file: SaveFile) -> ui.Ending {
+  with Autosave = Backlog(app) {
+    ending = tasks.cancel_when(
+      () => run_view(edit app, (edit draft) => draft.saving = Autosave.offer(draft)),
+      () => autosave.keep_saving(file),
+    )
+
+    // Signals are still being caught here, so one can't end the program in the middle of this.
+    autosave.finish(file, app) catch e {
+      Log.line("sentence: your latest progress wasn't saved: {e}")
+    }
+
+    ending
   }
 }
 
 // Takes over the terminal, plays, and then puts the terminal back. Returns the exit status.
 fn play(take app: App, file: SaveFile?) -> u8 {
   (ending, received) = terminal.full_screen(time_to_stop, screen => with ScreenIo = screen.io() {
-    save = file else return run_view(edit app)
-    app.saving = :working
-    ending = run_view(edit app)
-
-    // Signals are still being caught here, so one can't cut this short.
-    as_cleanup(() => save.write(app)) catch e {
-      Log.line("sentence: your progress wasn't saved: {e}")
+    if file is some(save) {
+      run_and_save(edit app, save)
+    } else {
+      run_view(edit app, _ => {})
     }
-
-    ending
   }) catch e {
     return io.report(1, "sentence: can't use the terminal: {e}")
   }

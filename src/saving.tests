@@ -3,8 +3,8 @@ import file_details
 import unix
 import extra/tui
 import server/scenarios {
-  HostProcess, main_host, read_file_bytes, run_command, set_disk_fault, start_command, wait,
-  write_file,
+  HostProcess, main_host, power_loss, read_file_bytes, run_command, set_disk_fault, start_command,
+  wait, wait_for, write_file,
 }
 import ./main
 
@@ -215,5 +215,111 @@ test "of several games that start together, just one gets the save" with scenari
     wait(1s)
     expect games.count(game => game.exit_code() == 1 and game.stderr().contains("in use")) == 2
     expect games.count(game => screen(game).contains(fresh_sign)) == 1
+  })
+}
+
+test "a kill or a power cut loses nothing that's a second old, but a half-typed word"
+    with scenarios {
+  is_power_cut = each(false, true)
+  on_a_machine(() => {
+    first = start_game(fresh_sign)
+    press(first, "]]]]]]6twenty\rthi", "› thirteen")
+    wait(600ms)
+    if is_power_cut { power_loss() } else { first.signal(:kill) }
+
+    shown = screen(start_game("7. Rivals"))
+    expect shown.contains("The neon sign across the road has five e's")
+      and shown.contains("twenty h's.")
+    expect shown.contains("My rival over there has six e's and nine t's.")
+    expect ["0:", "1:", "2:"].all(line => shown.contains(line)) and not shown.contains("3:")
+    expect not shown.contains("› thi")
+  })
+}
+
+test "a power cut at any step of a write leaves the old save or the new" with scenarios {
+  (changes, losses) = (each(0..8), each(0..4))
+  on_a_machine(() => {
+    first = start_game(fresh_sign)
+    press(first, "=", "1: 5 5")
+    main_host().edit_disk(disk => disk.power_loss_after = changes)
+    press(first, "=", "2: 4 5")
+    first.signal(:kill)
+    wait(400ms)
+    main_host().edit_disk(disk => disk.restart(losses))
+    _ = start_game("1: 5 5")
+  })
+}
+
+test "play goes on while saving fails, and the next change tries again" with scenarios {
+  on_a_machine(() => {
+    game = start_game(fresh_sign)
+    press(game, "=", "1: 5 5")
+    expect not screen(game).contains("Not saved")
+    set_disk_fault(:full)
+    press(game, "=", "Not saved")
+    press(game, "/", "Not saved")
+    press(game, "/\x1b", "Quit? Your progress isn't saved.")
+    press(game, "\x1b", "2: 4 5")
+    set_disk_fault(:ok)
+    press(game, down + down, "Not saved")
+    press(game, "=", "3: 4 4")
+    expect not screen(game).contains("Not saved")
+    press(game, "\x1b", "Quit? Your progress is saved.")
+    game.signal(:kill)
+
+    next = start_game("This notice contains four e's and four t's.")
+    expect ["0: 5 3", "1: 5 5", "2: 4 5", "3: 4 4"].all(line => screen(next).contains(line))
+  })
+}
+
+test "every way of quitting tries again too" with scenarios {
+  keys: Str? = each("\x1bq", "\x03", none)
+  on_a_machine(() => {
+    game = start_game(fresh_sign)
+    set_disk_fault(:full)
+    press(game, "=", "Not saved")
+    set_disk_fault(:ok)
+    if keys is some(typed) { game.type_text(typed) } else { game.signal(:term) }
+    expect game.wait_for_exit(1s) is not none and game.stderr() == ""
+    _ = start_game("1: 5 5")
+  })
+}
+
+test "if that fails, it says so, and the last good save is still there" with scenarios {
+  on_a_machine(() => {
+    game = start_game(fresh_sign)
+    press(game, "=", "1: 5 5")
+    set_disk_fault(:full)
+    press(game, "=", "Not saved")
+    quit(game)
+    expect game.stderr().contains("wasn't saved")
+    set_disk_fault(:ok)
+    expect not screen(start_game("1: 5 5")).contains("2: 4 5")
+  })
+}
+
+test "changes that come during a slow write are saved, however the game ends" with scenarios {
+  ending = each("\x1bq", "\x03", "SIGTERM", "SIGKILL")
+  pause = 50ms * each(0..8)
+  on_a_machine(() => {
+    game = start_game(fresh_sign)
+    set_disk_fault(:slow(100ms))
+    for _ in 0..3 {
+      game.type_text("=")
+      wait(pause)
+    }
+
+    match ending {
+      "SIGTERM" | "SIGKILL" => {
+        wait_for(1s, () => screen(game).contains("3: 4 4"))
+        if ending == "SIGKILL" { wait(1s) }
+        game.signal(if ending == "SIGKILL" { :kill } else { :term })
+      }
+      else => game.type_text(ending)
+    }
+
+    expect game.wait_for_exit(2s) is not none
+    set_disk_fault(:ok)
+    _ = start_game("3: 4 4")
   })
 }

@@ -117,6 +117,10 @@ fn handle_key(edit app: App, event: tui.Event) -> Bool {
 fn header(app: App) {
   ui.row(() => {
     ui.label("{app.level + 1}. {app.game().puzzle.title}", style: Style { bold: true })
+    if app.saving is :failing {
+      ui.label("  Not saved", style: Style { color: :red, bold: true })
+    }
+
     ui.spacer()
     for level, game in app.games {
       dot = if game.is_solved() { '●' } else { '○' }

@@ -1,0 +1,51 @@
+// Saves in a task of its own, so that no key waits for the disk.
+import tasks
+import ./app { App, Saving }
+import ./save_file { SaveFile }
+
+const work_is_due = tasks.Notify.new()
+
+// The view has to be drawn again when saving begins or stops failing.
+pub const status_changed = tasks.Notify.new()
+
+pub shared port Autosave = Backlog { offer, take_due, report, is_behind }
+
+// Changes that come during a write are saved together by the next one.
+pub type Backlog { latest: App, is_due: Bool = false, has_failed: Bool = false }
+
+pub fn Backlog.new(take already_saved: App) -> Backlog { Backlog { latest: already_saved } }
+
+// This compares the progress itself, so that no command has to remember to ask for a save.
+pub fn Backlog.offer(edit self, app: App) -> Saving {
+  if app.level != @latest.level or app.games != @latest.games {
+    (@latest, @is_due) = (app, true)
+    work_is_due.wake_all()
+  }
+
+  if @has_failed { :failing } else { :working }
+}
+
+pub fn Backlog.take_due(edit self) -> App? {
+  if replace(edit @is_due, false) { @latest } else { none }
+}
+
+pub fn Backlog.report(edit self, has_failed: Bool) {
+  if replace(edit @has_failed, has_failed) != has_failed { status_changed.wake_all() }
+}
+
+pub fn Backlog.is_behind(self) -> Bool { @is_due or @has_failed }
+
+// Runs until it's canceled. A write that's cut short by that counts as failed.
+pub fn keep_saving(file: SaveFile) {
+  while work_is_due.wait_for_item(() => Autosave.take_due()) is :ok(app) {
+    var has_failed = false
+    file.write(app) catch _ { has_failed = true }
+    Autosave.report(has_failed)
+  }
+}
+
+// Saves whatever `keep_saving` didn't, once that has ended, even after a signal.
+pub fn finish(file: SaveFile, app: App) {
+  _ = Autosave.offer(app)
+  if Autosave.is_behind() { as_cleanup(() => file.write(app)) }
+}
