@@ -7,3 +7,7 @@ limits src/main.stet
   // names, so no list can cover them.
   may edit anything
   only src/save_file may use files
+
+// This script writes a save for the program to open.
+limits test/large.stet
+  only test/large may use files

@@ -1,40 +1,26 @@
-// Types into the built program, PROGRAM, on a terminal of its own, and checks what it draws.
+// Types into the built program, and checks what it draws and what it keeps.
 import exec
-import net
-import settings
 import tasks
-import extra/tui
-
-// Plays the program's output on `screen`, which is a terminal emulator, until that shows `text`.
-fn wait_for(terminal: net.Conn, edit screen: tui.Pane, text: Str) {
-  while not screen.frame(0).text().contains(text) {
-    output = tasks.limit_waits(10s, () => terminal.next()) catch _ { none }
-    _ = screen.push(output else panic("it didn't show {text}, but {screen.frame(0).text()}"))
-  }
-}
+import ./driver
 
 fn main() {
-  program = settings.program("PROGRAM") else panic("PROGRAM isn't set")
-  options = exec.Start {
-    input: :terminal,
-    output: :terminal,
-    rows: 24,
-    columns: 80,
-    settings: [exec.EnvVar { name: "XDG_STATE_HOME", value: "state" }],
-    input_permit: exec.any_input(),
-  }
+  var first = driver.start()
+  first.press("", "five e's and three t's")
+  first.press("five\rfour\r1", "Every word is true")
+  first.quit()
 
-  :started(child) = exec.start(program, options) else panic("it didn't start")
-  terminal = Exec.stream(child, :input) else panic("it has no terminal")
-  var screen = tui.Pane.new(80, 24, 0)
-  wait_for(terminal, edit screen, "five e's and three t's")
-  terminal.add("five\rfour\r1".bytes)
-  wait_for(terminal, edit screen, "Every word is true")
-  terminal.add("\x1b".bytes)
-  wait_for(terminal, edit screen, "Quit?")
-  terminal.add("q".bytes)
+  var second = driver.start()
+  second.press("", "New! 1 of 23 found.")
+  var rival = driver.start()
+  rival.press("", "in use")
+  if not exec.wait_for_end(rival.child) is :exited(1) { panic("a save in use wasn't refused") }
 
-  // Read to the end, since it can't end while the terminal's buffer is full.
-  while tasks.limit_waits(10s, () => terminal.next()) is not none {}
-  if not exec.wait_for_end(child) is :exited(0) { panic("it didn't end cleanly") }
+  second.press("]]]]]]6twenty\rthi", "› thirteen")
+  _ = tasks.sleep(2s)
+  _ = Exec.signal(second.child, :kill, group: false)
+  _ = exec.wait_for_end(second.child)
+
+  var third = driver.start()
+  third.press("", "twenty h's.")
+  third.quit()
 }
