@@ -41,6 +41,7 @@ pub fn SaveFile.write(self, app: App) { io.save(@path, progress.encode(app)) }
 // Reading a pipe might never end, and a folder or a device shouldn't get a lock beside it.
 fn check_kind(path: Path) {
   stat = io.stat(path) else return
+  if stat.kind is :folder { fail io.error(path, :is_folder) }
   if stat.kind is not :file { fail io.error(path, :not_file) }
 }
 

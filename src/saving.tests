@@ -184,7 +184,7 @@ test "so is one on a full disk, one that's a folder, and one with nowhere to be"
   on_a_machine(["HOME="], () => {
     expect_refusal("HOME isn't set", ".local/state/sentence/progress")
     write_file("folder/file", "")
-    expect_refusal("can't be read", "folder", "--save folder")
+    expect_refusal("can't be read (it's a folder", "folder", "--save folder")
     expect_refusal("can't be written", "folder/file/mine", "--save folder/file/mine")
     set_disk_fault(:full)
     expect_refusal("can't be written", "mine", "--save mine")
