@@ -1,4 +1,5 @@
 // The state of the interface, and what each command does to it. It knows nothing about the screen.
+import ./book { Book }
 import ./catalog
 import ./game { Game, Refusal, SavedGame }
 import ./hints
@@ -36,6 +37,23 @@ pub type App {
     is_at_most_one_attempt((old @games)[old @level], @games[old @level])
   }
 
+  // A book changes at a win, and at no other time.
+  claim every method {
+    if @games[old @level].is_won() and not (old @games)[old @level].is_won() {
+      has_recorded_win(
+        (old @games)[old @level].book(),
+        @games[old @level].book(),
+        @games[old @level],
+      )
+    } else {
+      @games[old @level].book() == (old @games)[old @level].book()
+    }
+  }
+
+  claim every method except [restart, give_hint] {
+    @games[old @level].is_aided == (old @games)[old @level].is_aided
+  }
+
   // Typing, choosing a blank and changing puzzle aren't attempts.
   claim every pub method except [restart, enter, copy_count, toggle_padding, give_hint] {
     identical(@games, old @games)
@@ -45,6 +63,14 @@ spec fn is_at_most_one_attempt(before: Game, after: Game) -> Bool {
   if after.current == before.current { return after.earlier == before.earlier }
   not before.puzzle.wording.tells_truth(before.current)
     and after.earlier == before.earlier + [before.current]
+}
+
+spec fn has_recorded_win(before: Book, after: Book, won: Game) -> Bool {
+  attempts = won.earlier.size
+  is_best = not won.is_aided and if before.best is some(best) { attempts < best }
+  after.entries
+      == before.entries + (if before.entries.has(won.current) { [] } else { [won.current] })
+    and if is_best { after.best == attempts } else { after.best == before.best }
 }
 
 // Whether `after` is `before` with the number in its selected blank, and no other change to the
@@ -62,7 +88,10 @@ spec fn has_written(before: App, after: App, number: Int) -> Bool {
 
 pub fn App.new() -> App {
   claim every game in result.games {
-    game.current == game.puzzle.start and game.earlier.is_empty()
+    game.current == game.puzzle.start
+      and game.earlier.is_empty()
+      and game.book() == Book {}
+      and not game.is_aided
   }
 
   var app = App { games: List.filled_by(catalog.designs.size, level => Game(catalog.issue(level))) }
@@ -72,6 +101,12 @@ pub fn App.new() -> App {
 
 // Returns none unless there's a game for each puzzle, and each keeps to its puzzle's rules.
 pub fn App.resume(saved: [SavedGame], level: Size) -> App? {
+  claim if result is some(app) {
+    app.level == level
+      and app.games.size == saved.size
+      and every index, game in app.games { game.saved() == saved[index] }
+  }
+
   if saved.size != catalog.designs.size or level >= saved.size { return none }
   var games = List<Game>()
   for index, game in saved { games.push(try Game.resume(catalog.issue(index), game)) }

@@ -1,8 +1,10 @@
 // One puzzle being played: the versions that have been tried, the moves, the loops and the win.
+part proofs/game
+
 import ./book { Book }
 import ./numbers { Number }
 import ./puzzle { Puzzle }
-import ./wording { Version, distance }
+import ./wording { Version, attempts_between, distance }
 
 pub type Refusal = already_won | unchanged | too_much_padding
 
@@ -19,7 +21,7 @@ pub type Game {
   pub readonly past_wins: Book = Book {},
 }
   claim @puzzle.wording.allows(@current)
-  claim (@earlier + [@current])[0] == @puzzle.start
+  claim is_fair_history(@puzzle, @earlier + [@current]) and @past_wins.keeps_rules(@puzzle)
 
   // Standing still is never taken for a loop.
   claim @earlier.last() != @current
@@ -55,6 +57,11 @@ pub fn Game.saved(self) -> SavedGame {
 
 // Returns none if playing by the rules couldn't have led to this.
 pub fn Game.resume(take puzzle: Puzzle, take saved: SavedGame) -> Game? {
+  claim (result is not none)
+    == (is_fair_history(puzzle, saved.earlier + [saved.current])
+      and saved.past_wins.keeps_rules(puzzle))
+  claim if result is some(game) { identical(game.puzzle, puzzle) and game.saved() == saved }
+
   SavedGame { earlier, current, is_aided, past_wins } = take saved
   if not (is_possible_history(puzzle, earlier + [current]) and past_wins.is_possible(puzzle)) {
     return none
@@ -64,6 +71,8 @@ pub fn Game.resume(take puzzle: Puzzle, take saved: SavedGame) -> Game? {
 }
 
 fn is_possible_history(puzzle: Puzzle, versions: [Version]) -> Bool {
+  claim result == is_fair_history(puzzle, versions)
+
   text = puzzle.wording
   if versions.first() != puzzle.start or not versions.all(version => text.allows(version)) {
     return false
@@ -81,12 +90,16 @@ fn is_possible_history(puzzle: Puzzle, versions: [Version]) -> Bool {
 pub fn Game.restarted(self) -> Game {
   claim result.current == @puzzle.start and result.earlier.is_empty()
   claim identical(result.puzzle, @puzzle) and not result.is_won()
-  claim result.book() == @book() and not result.is_aided
+  claim result.past_wins == @book() and not result.is_aided
 
   Game { puzzle: @puzzle, current: @puzzle.start, past_wins: @book() }
 }
 
 pub fn Game.book(self) -> Book {
+  claim result.keeps_rules(@puzzle)
+  claim if not @puzzle.wording.tells_truth(@current) { result == @past_wins }
+
+  proof no_shortcut(@puzzle, @earlier + [@current], @earlier.size)
   if @is_won() { @past_wins.with_win(@current, @earlier.size, @is_aided) } else { @past_wins }
 }
 
@@ -220,6 +233,7 @@ pub fn Game.toggle_padding(edit self, word: Size, sign: Size) {
 
 fn Game.attempt(edit self, take next: Version) {
   proved require @puzzle.wording.allows(next)
+  proved require next == @current or attempts_between(@current, next) == 1
 
   // The history has just the versions that the sign has shown, and a win is never undone.
   claim if succeeds {

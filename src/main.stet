@@ -12,6 +12,7 @@ import extra/term_ui as ui
 import ./app { App }
 import ./autosave { Autosave, Backlog }
 import ./keyboard { Keyboard }
+import ./progress
 import ./save_file { SaveFile }
 import ./view
 
@@ -22,6 +23,10 @@ data Options {
 }
 
 Options is cli.Cli { save as "--save PATH" }
+
+// Nothing is ever written over a save that's in use, unread or damaged.
+claim before io.save(_, _) { io.lock returned _ and progress.decode returned _ }
+claim never uses files except [files.read, io.lock, io.make_folders, io.save]
 
 // How long the program has to finish after a signal such as SIGTERM.
 const time_to_stop = 5s
@@ -86,6 +91,11 @@ fn refuse(path: Str, reason: Str) -> u8 {
 }
 
 pub fn main() -> u8 {
+  // With --no-save, the save is neither read nor written.
+  claim before save_file.open(_) {
+    any cli.read<Options>(_, _, _, _, _) returned given { not given.no_save }
+  }
+
   options = cli.read<Options>("sentence") catch e { return cli.report(e) }
   if options.no_save { return play(App.new(), none) }
 

@@ -9,6 +9,10 @@ data Progress { games: List<SavedGame>, level: Size }
 
 Progress is Bytes { is_saved = true }
 
+claim every progress: Progress {
+  bytes.try_decode<Progress>(bytes.encode(progress)) == progress
+}
+
 pub type Damage = garbled | against_the_rules
 
 const checksum_size = 4

@@ -88,3 +88,8 @@ pub spec fn attempts_between(from: Version, to: Version) -> Int {
 pub spec fn are_alike(one: Version, other: Version) -> Bool {
   one.numbers.size == other.numbers.size and one.padding.size == other.padding.size
 }
+
+pub proof fn no_detour_is_shorter(from: Version, via: Version, to: Version) {
+  require are_alike(from, via) and are_alike(via, to)
+  claim attempts_between(from, to) <= attempts_between(from, via) + attempts_between(via, to)
+}
