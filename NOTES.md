@@ -46,6 +46,7 @@
   refusal is one line on standard error, with the path, the reason and `--no-save`, and status 1.
 - The game writes the save as it starts, to find out whether it can. It also refuses to start if
   the save isn't a plain file, or if nothing says where the save is.
+- Missing folders are made at the start. If the save's folder is removed during play, saving fails.
 - While saving fails, each change tries again, and so does quitting. If that last try fails, a line
   on standard error says so, and the exit status is the usual one.
 - With 10,000 attempts on a puzzle and every book full, neither starting nor a key has a wait that

@@ -20,13 +20,40 @@ Use a terminal of 80 by 24 or more, whose font has Braille dots.
 | 1 to 6 | Put a padding word on the sign that you're correcting, or take it off. |
 | = | Copies the present count onto the sign, to save typing it. |
 | ? | Gives a hint: one attempt on a shortest way to a win. |
+| / | Shows the puzzle's book. Up and Down scroll it, and Esc or / closes it. Any other key closes it and does its usual job. |
 | [ and ] | Go to the previous or the next puzzle. |
-| Ctrl-R | Restarts the puzzle. |
+| Ctrl-R | Restarts the puzzle. Its book and its best stay. |
 | Esc | Drops a half-typed word, or offers to quit. |
-| Esc, then q | Quits. Progress isn't saved. A second Esc closes the offer, and any other key closes it and does its usual job. |
+| Esc, then q | Quits. A second Esc closes the offer, and any other key closes it and does its usual job. |
 | Ctrl-C | Quits at once. |
 
 To see an eddy, press `=` seven times on the first sign.
+
+## The book
+The puzzles have 1,031 true versions between them. Each win enters its version in that puzzle's
+book, once, and says how many you've found. A puzzle counts as solved once its book has an entry, so
+restart it and look for another.
+
+The book also has your best: the fewest attempts in which you've won that puzzle unaided. A win is
+aided if you were given a hint since the puzzle was last restarted, even in an earlier run.
+
+## The save
+The game saves as you play: the books, the bests, every puzzle's attempts and which puzzle is open.
+The save is `sentence/progress` under `$XDG_STATE_HOME`, or under `~/.local/state` if that's unset
+or empty. An empty `progress.lock` beside it keeps a second game out while one is running.
+
+| Option | What it does |
+|-|-|
+| `--save PATH` | Uses another save. Missing folders are made. |
+| `--no-save` | Starts fresh, and reads and writes nothing, even with `--save`. |
+
+**To start over,** quit the game, and delete the save or move it away:
+
+    rm "${XDG_STATE_HOME:-$HOME/.local/state}/sentence/progress"
+
+If the save can't be read or written, is in use or is damaged, the game says so, leaves it untouched
+and exits with status 1. If saving fails during play, the screen says `Not saved` until a save
+succeeds. Each change tries again, and so does quitting.
 
 ## What's proved
 - A sign reads as its opening, the padding words that are on it, a phrase for each of its numbers,
@@ -47,10 +74,21 @@ To see an eddy, press `=` seven times on the first sign.
   nothing. Only a restart forgets attempts or undoes a win, and it goes back to the signs as issued.
 - A loop is found exactly when the numbers and the padding equal those of an earlier attempt, and
   it's measured from the latest of those.
-- No command changes a puzzle other than the open one. Typing, choosing a number, taking a hint and
-  going to another puzzle change none.
+- No command changes a puzzle other than the open one. Typing, choosing a number and going to
+  another puzzle change none, and a hint only marks the open one as aided, until it's restarted.
+- A book begins empty, and changes only at a win. That adds the winning version at the end, unless
+  it's there already. An unaided win becomes the best if there's none, or if it took fewer attempts.
+  Every entry is true and keeps to the padding rules, and no two are the same.
+- A puzzle's saved game is accepted exactly when it keeps to the rules. Its attempts begin at the
+  issued signs, make one allowed change each, and stop at any win. Its book is as above, and its
+  best is enough attempts to reach one of the entries. Every game that can be played is accepted,
+  and comes back with the same attempts, aid, book and best. Gathering all eleven into a file and
+  reading that back is only tested.
+- Nothing is written to a save until its lock has been taken and its contents have been accepted,
+  and with `--no-save` it isn't opened. That the lock keeps other games out, and that those contents
+  are the file's, is only tested.
 - Choosing a number or a puzzle steps through them in order, and wraps around. The search for an
-  unsolved puzzle finds one unless all are won.
+  unsolved puzzle finds one unless every book has an entry.
 - The solver misses no true version that keeps to the padding rules.
 - Until the win there's always a hint. It settles one of the differences between the signs and its
   goal, and no true version differs from the signs in fewer numbers and padding words than that goal
@@ -69,10 +107,16 @@ return, so they don't rule out a panic.
 ## What's only tested
 - The spelling of all hundred number words, against a list that's written out in full.
 - The keys and the screen, at 80 by 24. Generated games are played on both the program and a plain
-  model, with restarts, changes of puzzle, Esc and play after a win. After each command they have to
-  agree on the signs, counts, ticks, underlines, selection, prompt, padding, listed and drawn
-  attempts, loops and wins, or else that the offer to quit is showing. Longer games write every
-  number in every puzzle, and close a loop of 162 attempts.
+  model, with restarts, changes of puzzle, Esc, the book, coming back from a save and play after a
+  win. After each command they have to agree on the signs, counts, ticks, underlines, selection,
+  prompt, padding, listed and drawn attempts, loops, wins and dots, or else on the open book, or
+  that the offer to quit is showing. Longer games write every number in every puzzle, and close a
+  loop of 162 attempts.
+- Each puzzle's total, and that all 1,031 versions can be won, and then read in full in the book.
+- Saving, on a simulated machine: where the save is, each refusal, several games at once, a full or
+  slow disk, signals, kills and power cuts. A save is refused if it's cut anywhere, or has any bit
+  flipped. The built program is also killed and restarted, and is timed with 10,000 attempts on a
+  puzzle and every book full.
 - Quitting, and that every number word and every other key does the same after a stray Esc as
   without one. That Esc and a quick letter are two keys is tested on the whole program.
 - That the longest signs and their messages aren't cut off, at 24 to 40 rows and three widths.
@@ -86,8 +130,12 @@ return, so they don't rule out a panic.
   numbers up to eight.
 
 ## The code
-The rules are in src/wording.stet (signs and counts), src/puzzle.stet and src/game.stet. The puzzles
-are in src/catalog.stet, src/solver.stet finds their true versions, and src/hints.stet leads to the
-nearest. src/app.stet has the interface's state, and src/view.stet its keys and layout.
-src/keyboard.stet keeps Esc and "One" apart. src/proofs/ has lemmas, and src/model.tests is the
-model that the screen is tested against.
+The rules are in src/wording.stet (signs and counts), src/puzzle.stet, src/game.stet and
+src/book.stet. The puzzles are in src/catalog.stet, src/solver.stet finds their true versions, and
+src/hints.stet leads to the nearest. src/app.stet has the interface's state, and src/view.stet its
+keys and layout. src/keyboard.stet keeps Esc and "One" apart. src/progress.stet has the save's
+format, src/save_file.stet opens and writes it, and src/autosave.stet decides when. src/proofs/ has
+lemmas, and src/model.tests is the model that the screen is tested against.
+
+A save holds the puzzles by their places in the catalog, and is checked against them. So a change
+that adds, reorders or rewords puzzles has to convert the old saves, or they'll be refused.

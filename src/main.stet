@@ -24,7 +24,7 @@ data Options {
 
 Options is cli.Cli { save as "--save PATH" }
 
-// Nothing is ever written over a save that's in use, unread or damaged.
+// Nothing is written until the lock has been taken and the save has been accepted.
 claim before io.save(_, _) { io.lock returned _ and progress.decode returned _ }
 claim never uses files except [files.read, io.lock, io.make_folders, io.save]
 
