@@ -9,12 +9,16 @@
 4. A loop is announced when, and only when, I'm back at exactly an earlier state: the same numbers,
    and the same padding on the same signs.
 5. I can only pad with words from the puzzle's list, and with no more of them than it allows.
-6. If I follow each hint, I win in the fewest attempts that are possible from where I stood.
+6. If I follow each hint, I win with a version that isn't in my book, in the fewest attempts in
+   which that's possible from where I stood. If the book is full, I win in the fewest of all.
 7. Typing a number word never quits the game, and after a stray Esc it writes what it would have
    written without one.
 8. Quitting and coming back changes nothing about my attempts, loops, wins, books or bests.
 9. A book holds exactly the versions that I've won with, each once.
 10. The game never writes over a save that it refused.
+11. A hint says `(found)` exactly when following it, and each hint after it, wins with a version
+    that's already in my book.
+12. Until I win there's always a hint, however full the book is.
 
 ## Other rules
 - Number words run from zero to ninety-nine. After "one" the letter has no plural, so that sign has
@@ -31,12 +35,16 @@
 - A puzzle that's won can't be changed until it's restarted. It counts as solved once its book has
   an entry, so it stays solved. The dots, Enter after a win and the closing message go by that.
 - A win is aided if a hint was given on that puzzle since its last restart, in this run or an
-  earlier one, whether or not I followed it. The book has no effect on hints, loops or what wins.
+  earlier one, whether or not I followed it. The book has no effect on loops or on what wins.
 - The book opens at its oldest entry, and a half-typed word waits behind it. Neither a paste nor a
   resize closes it.
-- A hint names one attempt that begins a shortest way to any true version, whatever its padding. It
-  selects the place from which to follow it, and can be followed at once, so it never adds a word
-  when there's no room. The same signs always get the same hint, and asking isn't an attempt.
+- A hint names one attempt. It selects the place from which to follow it, and can be followed at
+  once, so it never adds a word when there's no room. It's shown in full at 80 by 24. The same signs
+  with the same entries in the book always get the same hint, and asking isn't an attempt.
+- A way to a new version can't pass through a found one, which would win first. Hints go around it,
+  even by a change that a later hint takes back, and those attempts count toward which is nearest.
+- Where several attempts lead to the chosen version equally soon, a hint drops a word if it can, or
+  else adds or moves one, or else writes a number. It takes the first such word or number.
 - While the offer to quit shows, q or Q quits with status 0. Neither a paste nor a resize closes it.
 - Esc and a letter that arrives together with it are two keys. The exception is a capital O that's
   followed at once by something that can't continue "One", since function keys are sent that way.
