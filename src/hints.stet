@@ -4,7 +4,7 @@ part proofs/hints
 import ./game { Game }
 import ./numbers { Number }
 import ./solver
-import ./wording { Version, are_alike, attempts_between, distance }
+import ./wording { Version, Wording, are_alike, attempts_between, distance }
 
 // A word is added or moved to `sign`, or removed from it.
 pub type Hint =
@@ -29,39 +29,71 @@ pub fn next_step(game: Game) -> Hint? {
   }
 
   if game.is_won() { return none }
-  step_toward(game.current, nearest_win(game))
-}
-
-fn nearest_win(game: Game) -> Version {
-  claim is_nearest_win(game, result)
-
   text = game.puzzle.wording
-  versions = solver.true_versions(text)
-  nearest = versions.min_by(version => distance(game.current, version))
-    else panic("the solver missed the issued solution")
-  if not (text.allows(nearest) and text.is_true(nearest)) { panic("the solver was wrong") }
-  nearest
+  step_toward_nearest(text, game.current, solver.true_versions(text))
 }
 
-fn step_toward(from: Version, to: Version) -> Hint? {
-  proved require are_alike(from, to)
-  claim if result is some(hint) { leads_toward(hint, from, to) } else { from == to }
-  claim if result is some(:add(_, _)) { from.padding.count_of(none) > to.padding.count_of(none) }
+// If several goals take the fewest attempts, this heads for the first of them.
+fn step_toward_nearest(text: Wording, from: Version, goals: [Version]) -> Hint {
+  require not goals.is_empty()
 
-  // Words come off first, so that there's room for those that go on.
-  for word, place in from.padding {
-    if place is some(sign) and to.padding[word] is none { return :remove(word, sign) }
-  }
-
-  for word, place in from.padding {
-    if to.padding[word] is some(sign) and place != sign {
-      return if place is none { :add(word, sign) } else { :move(word, sign) }
+  // No goal takes more than two attempts beyond its distance, since a number that's far too large
+  // keeps the signs false until everything else is in place.
+  var attempts = 1
+  loop {
+    for goal in goals {
+      step = step_toward(text, from, goal, attempts) else continue
+      if not (text.allows(goal) and text.is_true(goal)) { panic("the solver was wrong") }
+      return step
     }
-  }
 
-  for blank, number in to.numbers {
-    if from.numbers[blank] != number { return :write(blank, number) }
+    attempts += 1
+  }
+}
+
+// Returns the first step of a way to the goal, or none if every way takes more than `attempts`. A
+// way can't pass through another true version, since the game would end there.
+fn step_toward(text: Wording, from: Version, goal: Version, attempts: Int) -> Hint? {
+  if distance(from, goal) > attempts or text.is_true(from) { return none }
+  for step in possible_steps(text, from) {
+    next = after(from, step)
+    if next == goal or step_toward(text, next, goal, attempts - 1) is not none { return step }
   }
 
   none
+}
+
+// Every attempt that can be made, in the order that hints prefer them.
+fn possible_steps(text: Wording, from: Version) -> List<Hint> {
+  var steps = List<Hint>()
+  for word, place in from.padding {
+    if place is some(sign) { steps.push(:remove(word, sign)) }
+  }
+
+  has_room = from.padding_count() < text.max_padding
+  for word, place in from.padding {
+    for sign in 0..text.signs.size {
+      if place is none and has_room { steps.push(:add(word, sign)) }
+      if place is not none and place != sign { steps.push(:move(word, sign)) }
+    }
+  }
+
+  for blank, written in from.numbers {
+    for number in 0..numbers.largest + 1 {
+      if number != written { steps.push(:write(blank, number)) }
+    }
+  }
+
+  steps
+}
+
+fn after(from: Version, step: Hint) -> Version {
+  var next = copy from
+  match step {
+    :write(blank, number) => next.numbers[blank] = number
+    :add(word, sign) | :move(word, sign) => next.padding[word] = sign
+    :remove(word, _) => next.padding[word] = none
+  }
+
+  next
 }

@@ -80,3 +80,51 @@ test "padding that can work is kept, though it isn't the issued solution's" {
   expect game.current.padding != game.puzzle.solution.padding
   expect next_step(game) is some(:write(_, _))
 }
+
+// Most true versions have numbers like these, so some of the player's work is worth keeping.
+type LikelyNumber = Int where 1 <= it <= 12
+
+data Position { level: u8, toggles: [(u8, u8); 3], written: [LikelyNumber; 6] }
+
+// A move may be refused, which changes nothing.
+fn game_at(position: Position) -> Game {
+  var game = Game(catalog.issue(position.level % catalog.designs.size))
+  text = game.puzzle.wording
+  for (word, sign) in position.toggles {
+    if text.padding_words.is_empty() { break }
+    game.toggle_padding(word % text.padding_words.size, sign % text.signs.size) catch _ {}
+  }
+
+  for blank in 0..text.blanks.size {
+    game.write_number(blank, position.written[blank]) catch _ {}
+  }
+
+  game
+}
+
+// Settles the first difference from the nearest true version, with no search.
+fn direct_step(game: Game) -> Hint? {
+  from = game.current
+  versions = solver.true_versions(game.puzzle.wording)
+  to = try versions.min_by(version => distance(from, version))
+  for word, place in from.padding {
+    if place is some(sign) and to.padding[word] is none { return :remove(word, sign) }
+  }
+
+  for word, place in from.padding {
+    if to.padding[word] is some(sign) and place != sign {
+      return if place is none { :add(word, sign) } else { :move(word, sign) }
+    }
+  }
+
+  for blank, number in to.numbers {
+    if from.numbers[blank] != number { return :write(blank, number) }
+  }
+
+  none
+}
+
+test "a hint settles the first difference from the nearest true version" (position: Position) {
+  game = game_at(position)
+  expect next_step(game) == direct_step(game)
+}
