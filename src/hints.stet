@@ -1,4 +1,4 @@
-// One step toward the nearest true version, for a player who is stuck.
+// One step toward the nearest true version that the player hasn't found yet.
 part proofs/hints
 
 import ./game { Game }
@@ -13,7 +13,8 @@ pub type Hint =
   | move(word: Size, sign: Size)
   | remove(word: Size, sign: Size)
 
-// Returns an attempt that begins a shortest way to a win, or none once the game is won.
+// Returns an attempt that begins a shortest way to a version that isn't in the book, or to any win
+// if the book is full. Returns none once the game is won.
 pub fn next_step(game: Game) -> Hint? {
   claim (result is none) == game.is_won()
   claim if result is some(hint) {
@@ -30,7 +31,10 @@ pub fn next_step(game: Game) -> Hint? {
 
   if game.is_won() { return none }
   text = game.puzzle.wording
-  step_toward_nearest(text, game.current, solver.true_versions(text))
+  versions = solver.true_versions(text)
+  found = Set.of(game.past_wins.entries)
+  missing = versions.filter(version => not found.has(version))
+  step_toward_nearest(text, game.current, if missing.is_empty() { versions } else { missing })
 }
 
 // If several goals take the fewest attempts, this heads for the first of them.

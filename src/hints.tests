@@ -1,16 +1,23 @@
+import ./book { Book }
 import ./catalog
+import ./game { SavedGame }
 import ./puzzle { Design }
 import ./samples { notice, pair }
+
+fn play(edit game: Game, step: Hint) {
+  match step {
+    :write(blank, wanted) => game.write_number(blank, wanted)
+    :add(word, sign) | :move(word, sign) | :remove(word, sign) => game.toggle_padding(word, sign)
+  }
+}
 
 // Fails if a hint is refused. Returns how many it took to win.
 fn follow_hints(take game: Game) -> Int {
   text = game.puzzle.wording
   attempts_before = game.earlier.size
   for _ in 0..2 * text.max_padding + text.blanks.size {
-    match next_step(game) else break {
-      :write(blank, wanted) => game.write_number(blank, wanted)
-      :add(word, sign) | :move(word, sign) | :remove(word, sign) => game.toggle_padding(word, sign)
-    }
+    step = next_step(game) else break
+    play(edit game, step)
   }
 
   expect game.is_won() and next_step(game) is none
@@ -124,7 +131,85 @@ fn direct_step(game: Game) -> Hint? {
   none
 }
 
-test "a hint settles the first difference from the nearest true version" (position: Position) {
+fn with_book(game: Game, entries: [Version]) -> Game {
+  Game.resume(game.puzzle, SavedGame { ..game.saved(), past_wins: Book { entries } })
+    else panic("the book breaks a rule")
+}
+
+test "with an empty or a full book, a hint goes straight for the nearest win" (position: Position) {
   game = game_at(position)
-  expect next_step(game) == direct_step(game)
+  full = with_book(game, solver.true_versions(game.puzzle.wording).reversed())
+  expect next_step(game) == direct_step(game) and next_step(full) == direct_step(game)
+}
+
+test "hints lead to a version that the book lacks, whatever the order of its entries" (
+  position: Position,
+  gaps: [u16; 3],
+) {
+  start = game_at(position)
+  if start.is_won() { return }
+  versions = solver.true_versions(start.puzzle.wording)
+  missing = gaps.map(gap => versions[gap % versions.size])
+  entries = versions.filter(version => not missing.has(version))
+  var game = with_book(start, entries), visited = Set<Version>()
+  while next_step(game) is some(step) {
+    expect next_step(with_book(game, entries.reversed())) == step
+    visited.add(game.current)
+    play(edit game, step)
+    expect not visited.has(game.current)
+  }
+
+  expect missing.has(game.current)
+}
+
+// A game that shows some version, and the versions from which one attempt leads to that one.
+data Junction { game: Game, reached_from: List<Version> = [] }
+
+fn explore(start: Game) -> Map<Version, Junction> {
+  var junctions = Map.of_pairs([(start.current, Junction { game: start })])
+  var waiting = Deque<Game>()
+  waiting.push_back(start)
+  while waiting.pop_front() is some(game) {
+    for next in one_attempt_on(game) {
+      if not junctions.has(next.current) { waiting.push_back(next) }
+      edit junction = junctions.get_or_insert_by(next.current, () => Junction { game: next })
+      junction.reached_from.push(game.current)
+    }
+  }
+
+  junctions
+}
+
+// Works back from the goals by the game's own moves, and knows nothing of distances.
+fn fewest_attempts(junctions: Map<Version, Junction>, goals: [Version]) -> Map<Version, Int> {
+  var fewest = Map<Version, Int>(), latest = Set.of(goals).keys(), attempts = 0
+  while not latest.is_empty() {
+    for version in latest { fewest[version] = attempts }
+    sources = latest.flat_map(version => junctions[version].reached_from)
+    latest = Set.of(sources.filter(version => not fewest.has(version))).keys()
+    attempts += 1
+  }
+
+  fewest
+}
+
+test "from every position on small signs, a hint is one attempt nearer to a new version" {
+  set_time_limit(120s)
+  text = each(pair(), catalog.designs[0].wording, catalog.designs[2].wording)
+  design = Design { title: "", advice: "", wording: text, first_numbers: [8, 8] }
+  junctions = explore(Game(puzzle.issue(design) else panic("not issued")))
+  versions = solver.true_versions(text)
+
+  // The book lacks each version alone, and then half of them.
+  for missing in versions.chunks(1).list() + [versions[versions.size / 2..]] {
+    entries = versions.filter(version => not missing.has(version))
+    fewest = fewest_attempts(junctions, missing)
+    for from, junction in junctions {
+      if junction.game.is_won() { continue }
+      var game = with_book(junction.game, entries)
+      step = next_step(game) else panic("there's no hint")
+      play(edit game, step)
+      expect fewest.get(game.current) == fewest[from] - 1
+    }
+  }
 }

@@ -231,13 +231,20 @@ test "a screen of any size can be drawn" (columns: u8, rows: u8) {
   for keys in ["", "=======", "=1", "[[[1twen"] { _ = player.press(keys) }
 }
 
-fn Player.follow_hints(edit self) {
+// Returns what each hint said on the screen.
+fn Player.read_and_follow_hints(edit self) -> List<Text> {
+  var said = List<Text>()
   for _ in 0..12 {
     (_, some(hint)) = @press("?").cut_text("Hint: ") else break
+    said.push(hint.cut_text("│").0.trim())
     [verb, what, ..] = hint.words().list() else panic("the hint is too short")
     _ = @press(if verb == "write" { "{what.trim_chars("\"")}\r" } else { what })
   }
+
+  said
 }
+
+fn Player.follow_hints(edit self) { _ = @read_and_follow_hints() }
 
 test "doing what each hint says on the screen wins" {
   var player = Player()
@@ -1161,4 +1168,78 @@ test "coming back at any point changes no attempt, loop, win, book or best" {
   for step in steps {
     for next in [step, :come_back, :book, :come_back] { referee.take_step(next) }
   }
+}
+
+// The attempts are counted from where the player stands.
+fn Player.expect_new_win_by_hints(edit self, attempts: Int, tally: Str) {
+  said = @read_and_follow_hints()
+  expect said.size == attempts and said.all(hint => hint.ends_with("."))
+  expect @press("").contains("New! {tally} found.")
+}
+
+test "hints pass over a version that's in the book, and another puzzle's take no notice" {
+  var player = Player()
+  _ = player.press("four\r5{restart}")
+  player.expect_new_win_by_hints(2, "2 of 23")
+  expect signs_on(player.press("")) == ["This honest notice contains five e's and five t's."]
+
+  for keys in ["]?", "?"] {
+    screen = player.press(keys)
+    expect table_lines(screen).has(`Hint: press 4 to add "little".`)
+    expect pane_lines(screen).filter(line => line.contains(":")).map(single_spaced) == ["0: 3 4"]
+  }
+}
+
+test "hints pass over a version from an earlier run" {
+  var player = Player()
+  _ = player.press("five\r1{restart}")
+  player.come_back()
+  player.expect_new_win_by_hints(2, "2 of 23")
+  expect signs_on(player.press("")) == ["This green notice contains five e's and four t's."]
+}
+
+test "hints pass over a version that was won with their aid" {
+  var player = Player()
+  _ = player.press("]]]]]")
+  player.expect_new_win_by_hints(3, "1 of 2")
+  _ = player.press(restart)
+  player.come_back()
+  player.expect_new_win_by_hints(3, "2 of 2")
+
+  lines = book_lines(player.press("/")).filter(line => not line.is_empty())
+  expect lines[..2] == ["2 of 2 found", "Best: none yet"]
+  expect lines[2..].sorted() == [
+    "Here lies a proofreader, survived by nine e's, five i's and four o's.",
+    "Here lies a proofreader, survived by ten e's, three i's and four o's.",
+  ]
+}
+
+test "hints find another version after each restart" {
+  var player = Player()
+  _ = player.press("]]]]]]")
+  for wins in 1..=6 {
+    player.expect_new_win_by_hints(4, "{wins} of 51")
+    _ = player.press(restart)
+  }
+}
+
+test "hints change their order so as not to win with a found version on the way" {
+  var player = Player()
+  _ = player.press("]]four\r{restart}")
+  expect player.read_and_follow_hints() == [`write "one" here.`, `write "four" here.`]
+  expect player.press("").contains("New! 2 of 2 found.")
+}
+
+test "hints make a detour if every direct way wins with a found version" {
+  last = "This old green notice contains {each("five", "four")} e's and four t's."
+  var player = Player()
+  text = player.app.game().puzzle.wording
+  for version in solver.true_versions(text) {
+    if text.sentence(version, 0) != last { win_with(edit player.app, version) }
+  }
+
+  // There's no room for "old", and with either number of e's, dropping "honest" would win.
+  expect signs_on(player.press("{restart}15four\rfour\r"))
+    == ["This honest green notice contains four e's and four t's."]
+  player.expect_new_win_by_hints(4, "23 of 23")
 }
