@@ -248,11 +248,11 @@ pub fn App.give_hint(edit self) {
   claim @level == old @level and @game().current == was.current
   claim @game().is_aided == (was.is_aided or not was.is_won())
 
-  hint = hints.next_step(@game()) else return @explain(:already_won)
+  hint = hints.next_hint(@game()) else return @explain(:already_won)
   @games[@level].note_hint()
   words = @game().puzzle.wording.padding_words
   @typed.clear()
-  (@selected, @notice) = match hint {
+  (@selected, @notice) = match hint.step {
     :write(blank, number) => (blank, "Hint: write \"{numbers.word(number)}\" here.")
     :add(word, sign) => (@first_blank_on(sign), "Hint: press {word + 1} to add \"{words[word]}\".")
     :move(word, sign) =>
@@ -260,6 +260,8 @@ pub fn App.give_hint(edit self) {
     :remove(word, sign) =>
       (@first_blank_on(sign), "Hint: press {word + 1} to drop \"{words[word]}\".")
   }
+
+  if hint.is_found { @notice += " (found)" }
 }
 
 fn App.first_blank_on(self, sign: Size) -> Size {

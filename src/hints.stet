@@ -7,24 +7,30 @@ import ./solver
 import ./wording { Version, Wording, are_alike, attempts_between, distance }
 
 // A word is added or moved to `sign`, or removed from it.
-pub type Hint =
+pub type Step =
   | write(blank: Size, number: Number)
   | add(word: Size, sign: Size)
   | move(word: Size, sign: Size)
   | remove(word: Size, sign: Size)
 
+pub data Hint {
+  step: Step,
+  // Whether it leads to a version that's already in the book.
+  is_found: Bool,
+}
+
 // Returns an attempt that begins a shortest way to a version that isn't in the book, or to any win
 // if the book is full. Returns none once the game is won.
-pub fn next_step(game: Game) -> Hint? {
+pub fn next_hint(game: Game) -> Hint? {
   claim (result is none) == game.is_won()
   claim if result is some(hint) {
     any goal: Version {
-      is_nearest_win(game, goal) and leads_toward(hint, game.current, goal)
+      is_nearest_win(game, goal) and leads_toward(hint.step, game.current, goal)
     }
   }
 
   // The player is never told to add a word that would be refused.
-  claim if result is some(:add(_, _)) {
+  claim if result is some(hint) and hint.step is :add(_, _) {
     game.current.padding.size - game.current.padding.count_of(none)
       < game.puzzle.wording.max_padding
   }
@@ -34,11 +40,15 @@ pub fn next_step(game: Game) -> Hint? {
   versions = solver.true_versions(text)
   found = Set.of(game.past_wins.entries)
   missing = versions.filter(version => not found.has(version))
-  step_toward_nearest(text, game.current, if missing.is_empty() { versions } else { missing })
+
+  // Every version is within reach, so only a full book leads to one that's been found.
+  is_found = missing.is_empty()
+  goals = if is_found { versions } else { missing }
+  Hint { step: step_toward_nearest(text, game.current, goals), is_found }
 }
 
 // If several goals take the fewest attempts, this heads for the first of them.
-fn step_toward_nearest(text: Wording, from: Version, goals: [Version]) -> Hint {
+fn step_toward_nearest(text: Wording, from: Version, goals: [Version]) -> Step {
   require not goals.is_empty()
 
   // No goal takes more than two attempts beyond its distance, since a number that's far too large
@@ -57,7 +67,7 @@ fn step_toward_nearest(text: Wording, from: Version, goals: [Version]) -> Hint {
 
 // Returns the first step of a way to the goal, or none if every way takes more than `attempts`. A
 // way can't pass through another true version, since the game would end there.
-fn step_toward(text: Wording, from: Version, goal: Version, attempts: Int) -> Hint? {
+fn step_toward(text: Wording, from: Version, goal: Version, attempts: Int) -> Step? {
   if distance(from, goal) > attempts or text.is_true(from) { return none }
   for step in possible_steps(text, from) {
     next = after(from, step)
@@ -68,8 +78,8 @@ fn step_toward(text: Wording, from: Version, goal: Version, attempts: Int) -> Hi
 }
 
 // Every attempt that can be made, in the order that hints prefer them.
-fn possible_steps(text: Wording, from: Version) -> List<Hint> {
-  var steps = List<Hint>()
+fn possible_steps(text: Wording, from: Version) -> List<Step> {
+  var steps = List<Step>()
   for word, place in from.padding {
     if place is some(sign) { steps.push(:remove(word, sign)) }
   }
@@ -91,7 +101,7 @@ fn possible_steps(text: Wording, from: Version) -> List<Hint> {
   steps
 }
 
-fn after(from: Version, step: Hint) -> Version {
+fn after(from: Version, step: Step) -> Version {
   var next = copy from
   match step {
     :write(blank, number) => next.numbers[blank] = number

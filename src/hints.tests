@@ -4,7 +4,7 @@ import ./game { SavedGame }
 import ./puzzle { Design }
 import ./samples { notice, pair }
 
-fn play(edit game: Game, step: Hint) {
+fn play(edit game: Game, step: Step) {
   match step {
     :write(blank, wanted) => game.write_number(blank, wanted)
     :add(word, sign) | :move(word, sign) | :remove(word, sign) => game.toggle_padding(word, sign)
@@ -16,11 +16,11 @@ fn follow_hints(take game: Game) -> Int {
   text = game.puzzle.wording
   attempts_before = game.earlier.size
   for _ in 0..2 * text.max_padding + text.blanks.size {
-    step = next_step(game) else break
-    play(edit game, step)
+    hint = next_hint(game) else break
+    play(edit game, hint.step)
   }
 
-  expect game.is_won() and next_step(game) is none
+  expect game.is_won() and next_hint(game) is none
   game.earlier.size - attempts_before
 }
 
@@ -85,7 +85,7 @@ test "padding that can work is kept, though it isn't the issued solution's" {
   var game = Game(catalog.issue(0))
   game.toggle_padding(0, 0)
   expect game.current.padding != game.puzzle.solution.padding
-  expect next_step(game) is some(:write(_, _))
+  expect next_hint(game)?.step is some(:write(_, _))
 }
 
 // Most true versions have numbers like these, so some of the player's work is worth keeping.
@@ -110,7 +110,7 @@ fn game_at(position: Position) -> Game {
 }
 
 // Settles the first difference from the nearest true version, with no search.
-fn direct_step(game: Game) -> Hint? {
+fn direct_step(game: Game) -> Step? {
   from = game.current
   versions = solver.true_versions(game.puzzle.wording)
   to = try versions.min_by(version => distance(from, version))
@@ -139,7 +139,8 @@ fn with_book(game: Game, entries: [Version]) -> Game {
 test "with an empty or a full book, a hint goes straight for the nearest win" (position: Position) {
   game = game_at(position)
   full = with_book(game, solver.true_versions(game.puzzle.wording).reversed())
-  expect next_step(game) == direct_step(game) and next_step(full) == direct_step(game)
+  expect next_hint(game) == direct_step(game).map(step => Hint { step, is_found: false })
+  expect next_hint(full) == direct_step(game).map(step => Hint { step, is_found: true })
 }
 
 test "hints lead to a version that the book lacks, whatever the order of its entries" (
@@ -152,10 +153,10 @@ test "hints lead to a version that the book lacks, whatever the order of its ent
   missing = gaps.map(gap => versions[gap % versions.size])
   entries = versions.filter(version => not missing.has(version))
   var game = with_book(start, entries), visited = Set<Version>()
-  while next_step(game) is some(step) {
-    expect next_step(with_book(game, entries.reversed())) == step
+  while next_hint(game) is some(hint) {
+    expect not hint.is_found and next_hint(with_book(game, entries.reversed())) == hint
     visited.add(game.current)
-    play(edit game, step)
+    play(edit game, hint.step)
     expect not visited.has(game.current)
   }
 
@@ -207,9 +208,9 @@ test "from every position on small signs, a hint is one attempt nearer to a new 
     for from, junction in junctions {
       if junction.game.is_won() { continue }
       var game = with_book(junction.game, entries)
-      step = next_step(game) else panic("there's no hint")
-      play(edit game, step)
-      expect fewest.get(game.current) == fewest[from] - 1
+      hint = next_hint(game) else panic("there's no hint")
+      play(edit game, hint.step)
+      expect fewest.get(game.current) == fewest[from] - 1 and not hint.is_found
     }
   }
 }

@@ -945,23 +945,25 @@ test "a hint is shown in a window that's a little taller than it has to be" {
   expect screen.contains("A loop!") and screen.contains("Hint:")
 }
 
+fn Player.make_longest_signs(edit self) {
+  text = @app.game().puzzle.wording
+  for blank in 0..text.blanks.size { @write(blank, 77) }
+
+  // The longest padding words go on the last sign, on the first, or on several.
+  (before, between) = each(("", ""), (down, ""), ("", up + up))
+  while @app.selected != text.blanks.size - 1 { _ = @press(down) }
+  longest_first = List
+    .filled_by(text.padding_words.size, word => word)
+    .sorted_by(word => -text.padding_words[word].size)
+  _ = @press(before)
+  for word in longest_first.first_items(text.max_padding) { _ = @press("{word + 1}{between}") }
+}
+
 test "nothing is cut off in a window of 80 by 24 or more" {
   set_time_limit(120s)
   var player = Player()
   _ = player.press("]".repeat(each(0..catalog.designs.size)))
-  text = player.app.game().puzzle.wording
-  for blank in 0..text.blanks.size { player.write(blank, 77) }
-
-  // The longest padding words go on the last sign, on the first, or on several.
-  (before, between) = each(("", ""), (down, ""), ("", up + up))
-  while player.app.selected != text.blanks.size - 1 { _ = player.press(down) }
-  longest_first = List
-    .filled_by(text.padding_words.size, word => word)
-    .sorted_by(word => -text.padding_words[word].size)
-  _ = player.press(before)
-  for word in longest_first.first_items(text.max_padding) {
-    _ = player.press("{word + 1}{between}")
-  }
+  player.make_longest_signs()
 
   // The puzzle's advice is showing, and then a loop with its own advice, a hint or a refusal.
   player.check_windows()
@@ -1032,14 +1034,20 @@ test "the closing message counts puzzles that were solved and restarted" {
   expect player.press("\r").contains("last lie") and player.app.level == catalog.designs.size - 1
 }
 
-test "a full book changes no hint, loop or win" {
+test "a full book only adds (found) to a hint, and changes no loop or win" {
   var solved = Player(), fresh = Player()
   _ = solved.press("]]four\r{restart}{down}one\rfour\r")
   expect solved.press("").contains("2 of 2 found")
   _ = solved.press(restart)
   _ = fresh.press("]]")
   for keys in ["?", "ten\r", "{up}?", "========", "?", restart] {
-    expect solved.press(keys).lines()[1..] == fresh.press(keys).lines()[1..]
+    var expected = fresh.press(keys)
+    hint = fresh.app.notice
+    if keys.ends_with("?") {
+      expected = expected.replace("{hint}        ", "{hint} (found)")
+    }
+
+    expect solved.press(keys).lines()[1..] == expected.lines()[1..]
   }
 }
 
@@ -1198,7 +1206,7 @@ test "hints pass over a version from an earlier run" {
   expect signs_on(player.press("")) == ["This green notice contains five e's and four t's."]
 }
 
-test "hints pass over a version that was won with their aid" {
+test "hints pass over a version that was won with their aid, until the book is full" {
   var player = Player()
   _ = player.press("]]]]]")
   player.expect_new_win_by_hints(3, "1 of 2")
@@ -1212,6 +1220,10 @@ test "hints pass over a version that was won with their aid" {
     "Here lies a proofreader, survived by nine e's, five i's and four o's.",
     "Here lies a proofreader, survived by ten e's, three i's and four o's.",
   ]
+
+  _ = player.press(restart)
+  said = player.read_and_follow_hints()
+  expect said.size == 3 and said.all(hint => hint.ends_with(". (found)"))
 }
 
 test "hints find another version after each restart" {
@@ -1242,4 +1254,39 @@ test "hints make a detour if every direct way wins with a found version" {
   expect signs_on(player.press("{restart}15four\rfour\r"))
     == ["This honest green notice contains four e's and four t's."]
   player.expect_new_win_by_hints(4, "23 of 23")
+}
+
+test "the same attempt is marked (found) only when it wins with a version in the book" {
+  var player = Player()
+  screen = player.press("]]four\r{restart}{down}one\r{each("", down)}?")
+  expect table_lines(screen).has(`Hint: write "four" here.`) and screen.contains("› r's")
+  expect player.press("four\r").contains("New! 2 of 2 found.")
+
+  expect table_lines(player.press("{restart}?")).has(`Hint: write "four" here. (found)`)
+  won = player.press("four\r")
+  expect won.contains("after 1 attempt!") and won.contains("Found before. 2 of 2 found.")
+  expect not player.press("?").contains("(found)")
+}
+
+fn player_with_full_book(level: Size) -> Player {
+  var player = Player()
+  var games = player.app.games.map(game => game.saved())
+  games[level].past_wins.entries = solver.true_versions(catalog.designs[level].wording)
+  player.app = App.resume(games, level) else panic("the book breaks a rule")
+  player
+}
+
+test "a hint with (found) is shown in full below the longest signs and a loop" {
+  set_time_limit(120s)
+  var player = player_with_full_book(each(0..catalog.designs.size))
+  player.make_longest_signs()
+  for number in [90, 77] { player.write(0, number) }
+  screen = player.press("?")
+  expect screen.contains("A loop!") and screen.contains(". (found)")
+  player.check_windows()
+
+  // No hint is longer than one that moves the longest word.
+  longest = player.app.game().puzzle.wording.padding_words.max_by(word => word.size) else return
+  player.app.notice = "Hint: press 1 to move \"{longest}\" here. (found)"
+  player.check_windows()
 }

@@ -11,7 +11,7 @@ spec fn is_nearest_win(game: Game, goal: Version) -> Bool {
 }
 
 // Whether the hint settles one of the differences, and is what its wording says it is.
-spec fn leads_toward(hint: Hint, from: Version, to: Version) -> Bool {
+spec fn leads_toward(hint: Step, from: Version, to: Version) -> Bool {
   require are_alike(from, to)
 
   words = from.padding.size
