@@ -1,5 +1,5 @@
 // Times the built program with every book full, and 10,000 attempts on the puzzle with the most
-// signs.
+// signs. Hints are also timed with all but one of that puzzle's versions found.
 import io
 import /src/app { App }
 import /src/book { Book }
@@ -18,7 +18,7 @@ const presses = 100
 const time_to_start = 1s
 const time_for_a_key = 100ms
 
-fn largest_save() -> List<u8> {
+fn largest_save(missing_versions: Size) -> List<u8> {
   games = List.filled_by(catalog.designs.size, level => {
     var game = Game(catalog.issue(level))
 
@@ -29,7 +29,8 @@ fn largest_save() -> List<u8> {
       game.write_number(blank, Number(20 + step % 50)) catch _ { panic("a move was refused") }
     }
 
-    entries = solver.true_versions(game.puzzle.wording)
+    var entries = solver.true_versions(game.puzzle.wording)
+    if level == debts { entries.truncate(entries.size - missing_versions) }
     SavedGame { ..game.saved(), past_wins: Book { entries } }
   })
 
@@ -44,9 +45,8 @@ fn check_time<E>(name: Str, limit: Duration, times: Int, step: fn(Int) fails E) 
   if taken > limit { panic("{name} took {taken}") }
 }
 
-fn main() {
-  io.make_folders("state/sentence")
-  io.save("state/sentence/progress", largest_save())
+fn time_full_books() {
+  io.save("state/sentence/progress", largest_save(missing_versions: 0))
 
   var run = driver.start()
   check_time("starting", time_to_start, 1, _ => run.press("", "{attempts}:"))
@@ -57,7 +57,7 @@ fn main() {
     index => run.press("1", "{attempts + index + 1}:"),
   )
   check_time("a hint", time_for_a_key, presses, _ => {
-    run.press("?", "Hint:")
+    run.press("?", ". (found)")
     run.press("t", "› two")
   })
 
@@ -71,4 +71,24 @@ fn main() {
   var next = driver.start()
   next.press("", "{attempts + presses}:")
   next.quit()
+}
+
+fn time_hints_to_the_last_version() {
+  io.save("state/sentence/progress", largest_save(missing_versions: 1))
+
+  var run = driver.start()
+  run.press("/", "719 of 720 found")
+  check_time("a hint to the last version", time_for_a_key, presses, _ => {
+    run.press("?", "Hint:")
+    run.press("t", "› two")
+  })
+
+  run.press("\x7f", "›  ")
+  run.quit()
+}
+
+fn main() {
+  io.make_folders("state/sentence")
+  time_full_books()
+  time_hints_to_the_last_version()
 }
