@@ -247,6 +247,9 @@ pub fn App.give_hint(edit self) {
   spec was = (old @games)[old @level]
   claim @level == old @level and @game().current == was.current
   claim @game().is_aided == (was.is_aided or not was.is_won())
+  claim if not was.is_won() {
+    @notice.starts_with("Hint: ") and @notice.ends_with(" (found)") == hints.has_full_book(was)
+  }
 
   hint = hints.next_hint(@game()) else return @explain(:already_won)
   @games[@level].note_hint()

@@ -78,6 +78,13 @@ spec fn unequal_places<T: Exact + Equal>(these: [T], those: [T]) -> Int {
   range_list(0, these.size).sum(index => Int(these[index] != those[index]))
 }
 
+pub proof fn one_place_changes<T: Exact + Equal>(before: [T], after: [T], goal: [T], at: Int) {
+  require before.size == after.size == goal.size and 0 <= at < goal.size
+  require every index in 0..goal.size { index == at or after[index] == before[index] }
+  claim unequal_places(after, goal) - Int(after[at] != goal[at])
+    == unequal_places(before, goal) - Int(before[at] != goal[at])
+}
+
 // Each attempt changes one number or one word's place, so no way from one to the other is shorter.
 pub spec fn attempts_between(from: Version, to: Version) -> Int {
   require are_alike(from, to)
