@@ -57,9 +57,6 @@ pub fn next_hint(game: Game) -> Hint? {
   goals = if is_found { versions } else { missing }
   step = step_toward_nearest(text, game.current, goals)
   prove is_found == has_full_book(game)
-  prove every version: Version {
-    is_wanted(game, version) == (is_win(text, version) and goals.has(version))
-  }
 
   proof best_for_the_goals_is_shortest(game, goals, step)
   proof any_win_is_approached_directly(game, step)
@@ -76,7 +73,6 @@ fn step_toward_nearest(text: Wording, from: Version, goals: [Version]) -> Step {
   // keeps the signs false until everything else is in place.
   var attempts = 1
   loop {
-    invariant attempts >= 1
     invariant every goal in goals {
       if is_win(text, goal) { not can_reach(text, from, goal, attempts - 1) }
     }
@@ -110,7 +106,6 @@ fn step_toward(text: Wording, from: Version, goal: Version, attempts: Int) -> St
   proof every_way_begins_with_a_step(text, from, goal, attempts)
 
   if distance(from, goal) > attempts or text.is_true(from) { return none }
-  proof no_distance_is_no_difference(from, goal)
   steps = possible_steps(text, from)
   for at, step in steps {
     invariant every tried: Step {
@@ -119,7 +114,6 @@ fn step_toward(text: Wording, from: Version, goal: Version, attempts: Int) -> St
 
     next = after(from, step)
     proof every_step_is_an_attempt(text, from, step)
-    prove if next == goal { can_reach(text, next, goal, attempts - 1) }
     if next == goal or step_toward(text, next, goal, attempts - 1) is not none { return step }
   }
 
@@ -140,8 +134,6 @@ fn possible_steps(text: Wording, from: Version) -> List<Step> {
 
   has_room = from.padding_count() < text.max_padding
   for word, place in from.padding {
-    invariant lists_steps_before(text, from, steps, (1, word, 0))
-
     for sign in 0..text.signs.size {
       invariant lists_steps_before(text, from, steps, (1, word, sign))
 
@@ -151,8 +143,6 @@ fn possible_steps(text: Wording, from: Version) -> List<Step> {
   }
 
   for blank, written in from.numbers {
-    invariant lists_steps_before(text, from, steps, (2, blank, 0))
-
     for number in 0..numbers.largest + 1 {
       invariant lists_steps_before(text, from, steps, (2, blank, number))
 

@@ -137,21 +137,12 @@ proof fn going_straight_wins(text: Wording, from: Version, goal: Version, attemp
   require text.allows(from) and is_win(text, goal) and attempts_between(from, goal) <= attempts
   claim any win: Version { is_win(text, win) and can_reach(text, from, win, attempts) }
 
-  no_distance_is_no_difference(from, goal)
-  if text.tells_truth(from) {
-    prove is_win(text, from) and can_reach(text, from, from, attempts)
-    return
-  }
+  if text.tells_truth(from) { return }
 
   straight_step_is_possible(text, from, goal)
   step = straight_step(from, goal) else return
   every_step_is_an_attempt(text, from, step)
   going_straight_wins(text, after(from, step), goal, attempts - 1)
-  prove every win: Version {
-    if can_reach(text, after(from, step), win, attempts - 1) {
-      can_reach(text, from, win, attempts)
-    }
-  }
 }
 
 // If any win will do, none is in the way of another.
@@ -170,9 +161,7 @@ proof fn soonest_win_is_nearest(
 
   claim is_nearest_win(text, from, goal) and leads_toward(step, from, goal)
 
-  every_step_is_an_attempt(text, from, step)
   no_way_beats_the_distance(text, after(from, step), goal, attempts)
-  wording.no_detour_is_shorter(from, after(from, step), goal)
   settling_is_getting_nearer(text, from, goal, step)
   prove every other: Version {
     if is_win(text, other) { attempts_between(from, other) > attempts }
