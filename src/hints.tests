@@ -214,3 +214,9 @@ test "from every position on small signs, a hint is one attempt nearer to a new 
     }
   }
 }
+
+// So writing it first opens a way to any version, and the search for a hint ends.
+test "no true version has the largest number" {
+  text = catalog.designs[each(0..catalog.designs.size)].wording
+  expect solver.true_versions(text).all(version => not version.numbers.has(numbers.largest))
+}
