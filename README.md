@@ -19,7 +19,7 @@ Use a terminal of 80 by 24 or more, whose font has Braille dots.
 | arrows, Tab | Choose a number. The letters that it counts are underlined. |
 | 1 to 6 | Put a padding word on the sign that you're correcting, or take it off. |
 | = | Copies the present count onto the sign, to save typing it. |
-| ? | Gives a hint: one attempt on a shortest way to a win. |
+| ? | Gives a hint: one attempt on a shortest way to a version that you haven't found. |
 | / | Shows the puzzle's book. Up and Down scroll it, and Esc or / closes it. Any other key closes it and does its usual job. |
 | [ and ] | Go to the previous or the next puzzle. |
 | Ctrl-R | Restarts the puzzle. Its book and its best stay. |
@@ -36,6 +36,18 @@ restart it and look for another.
 
 The book also has your best: the fewest attempts in which you've won that puzzle unaided. A win is
 aided if you were given a hint since the puzzle was last restarted, even in an earlier run.
+
+## Hints
+Hints lead to a true version that isn't in the open puzzle's book, and of those, to one that takes
+the fewest attempts from the signs as they stand. Every entry counts, aided or not, from this run or
+an earlier one. A version that you've found would still win, so hints go around it. That can mean
+writing a wrong number or dropping a word, which a later hint puts right.
+
+Once the book is full, hints lead to the nearest win, and say so:
+
+> Hint: write "four" here. (found)
+
+`(found)` means that following the hints will win with a version that's already in your book.
 
 ## The save
 The game saves as you play: the books, the bests, every puzzle's attempts and which puzzle is open.
@@ -90,9 +102,13 @@ succeeds. Each change tries again, and so does quitting.
 - Choosing a number or a puzzle steps through them in order, and wraps around. The search for an
   unsolved puzzle finds one unless every book has an entry.
 - The solver misses no true version that keeps to the padding rules.
-- Until the win there's always a hint. It settles one of the differences between the signs and its
-  goal, and no true version differs from the signs in fewer numbers and padding words than that goal
-  does. It never says to add a word when there's no room.
+- Until the win, the search for a hint never comes back empty. That it ends is only tested.
+- A hint is an attempt that's allowed, so it never says to add a word when there's no room. It
+  begins a shortest way to a version that isn't in the book, with no other win on the way, or to any
+  true version if the book is full. With an empty or a full book, it settles one of the differences
+  from a true version that differs from the signs in the fewest numbers and padding words.
+- A hint ends with `(found)` exactly when the book has every true version. If its attempt wins, it
+  says `(found)` exactly when that version is in the book.
 
 The proofs take the spelling of a number word as given. They begin at the commands, after a key has
 been read and a word has been typed, and stop before anything is drawn. They're about calls that
@@ -124,15 +140,17 @@ return, so they don't rule out a panic.
   need a number above ninety-nine. None has an accented letter or a repeated padding word.
 - The solver, against trying every number on small signs, and on full-size ones that are known to
   have a true version.
-- A hint's wording and the place that it selects, and that the same signs get the same hint.
-  Following the hints on the screen has to win in the fewest attempts, from generated positions. On
-  two small puzzles, the hints from every position are compared with every other attempt, for
-  numbers up to eight.
+- A hint's wording and the place that it selects, and that the same signs and book get the same
+  hint. Following the hints on the screen has to win in the fewest attempts, from generated
+  positions. On small puzzles, the hints from every position are compared with every other attempt,
+  for numbers up to eight, with an empty book and with each version as the last one missing.
+- That a full book gets the same attempts as an empty one, and which of several equally good ones
+  they are.
 
 ## The code
 The rules are in src/wording.stet (signs and counts), src/puzzle.stet, src/game.stet and
 src/book.stet. The puzzles are in src/catalog.stet, src/solver.stet finds their true versions, and
-src/hints.stet leads to the nearest. src/app.stet has the interface's state, and src/view.stet its
+src/hints.stet leads to a new one. src/app.stet has the interface's state, and src/view.stet its
 keys and layout. src/keyboard.stet keeps Esc and "One" apart. src/progress.stet has the save's
 format, src/save_file.stet opens and writes it, and src/autosave.stet decides when. src/proofs/ has
 lemmas, and src/model.tests is the model that the screen is tested against.
