@@ -91,24 +91,26 @@ succeeds. Each change tries again, and so does quitting.
 - A book begins empty, and changes only at a win. That adds the winning version at the end, unless
   it's there already. An unaided win becomes the best if there's none, or if it took fewer attempts.
   Every entry is true and keeps to the padding rules, and no two are the same.
-- A puzzle's saved game is accepted exactly when it keeps to the rules. Its attempts begin at the
-  issued signs, make one allowed change each, and stop at any win. Its book is as above, and its
-  best is enough attempts to reach one of the entries. Every game that can be played is accepted,
-  and comes back with the same attempts, aid, book and best. Gathering all eleven into a file and
-  reading that back is only tested.
+- Every game that can be played can be resumed, with the same attempts, aid, book and best.
+  Gathering all eleven into a file and reading that back is only tested.
+- A puzzle's saved game is accepted exactly when it keeps to the rules. Its attempts have to begin
+  at the issued signs, make one allowed change each, and stop at any win. Its book can hold only
+  winning versions, once each, and no best that's too few attempts to reach any of them.
 - Nothing is written to a save until its lock has been taken and its contents have been accepted,
   and with `--no-save` it isn't opened. That the lock keeps other games out, and that those contents
   are the file's, is only tested.
 - Choosing a number or a puzzle steps through them in order, and wraps around. The search for an
-  unsolved puzzle finds one unless every book has an entry.
+  unsolved puzzle finds one unless every book has an entry. That Enter opens it is only tested.
 - The solver misses no true version that keeps to the padding rules.
 - Until the win, the search for a hint never comes back empty. That it ends is only tested.
-- A hint is an attempt that's allowed, so it never says to add a word when there's no room. It
-  begins a shortest way to a version that isn't in the book, with no other win on the way, or to any
-  true version if the book is full. With an empty or a full book, it settles one of the differences
-  from a true version that differs from the signs in the fewest numbers and padding words.
+- A hint picks an attempt that's allowed, so it never adds a word when there's no room.
+- That attempt begins a shortest way to a version that isn't in the book, with no other win on the
+  way. With an empty or a full book, it goes straight toward a nearest true version.
 - A hint ends with `(found)` exactly when the book has every true version. If its attempt wins, it
   says `(found)` exactly when that version is in the book.
+
+It's only tested that a hint's words name the attempt that it picked, and that it selects the right
+place. That the version it leads to is a true one is checked on every hint.
 
 The proofs take the spelling of a number word as given. They begin at the commands, after a key has
 been read and a word has been typed, and stop before anything is drawn. They're about calls that
