@@ -54,3 +54,44 @@ and not if the bracket comes 80 ms after the Esc.
 - Should quitting write a save that has gone missing? I won, deleted the save and pressed Esc. The
   offer said `Quit? Your progress is saved.`, and after q there was no save. README.md does say to
   quit before deleting it.
+
+## 2027-01-08, a second look, at cebd55b
+Two more bugs. Each loses a win, but only when three things go wrong together, so both matter less
+than those above. The code hasn't changed since that review, and I didn't repeat its cases.
+
+### What I tried
+All of it was on the built program, under bash in tmux or in a bare pseudo-terminal.
+- Ctrl-Z, and then `fg`, `bg`, a resize, a second game, `kill`, leaving the shell or closing the
+  terminal. Signals while the terminal takes no output.
+- A save from before the last ticket (0ed4bf1), with a win on every puzzle. All eleven screens and
+  books were the same, and the hints led to a new version on each.
+- Thirty ways to start: odd save paths and state folders, repeated options, closed or piped streams,
+  and other terminals and locales. Also `NO_COLOR`, and keys typed before the game appears.
+- The keypad's Enter, function keys, focus reports, a slow paste, and reopening a scrolled book.
+- An eddy of 15 after 1,000 attempts, in six window sizes. Its memory didn't grow in 90 seconds.
+- Puzzle 5's advice that one padding word is enough. A separate search agreed.
+
+### Bugs, worst first
+**4. A signal skips the last try at saving if the terminal has stalled.**
+- Input: start with `--save d/s` and write four. Move `d` away and press 5, which wins and shows
+  `Not saved`. Move `d` back. Stop the terminal's output (`tcflow` with `TCOOFF`), to stand for a
+  dead connection, and press `/`. Send SIGTERM or SIGHUP, and start again.
+- Right: the puzzle is won, as it is after the same steps without the stall. NOTES.md says that
+  while saving fails, quitting tries again, and says so if that fails. The ticket for the save
+  (5e4fa15) says that SIGTERM loses nothing.
+- Seen: the game ends after 6 to 10 seconds, and the win is gone. Standard error, if it's a file,
+  says "stopped: the grace period after a signal ran out", and nothing about the save.
+
+**5. A move that arrives together with Ctrl-Z stays unsaved while the game is suspended.**
+It happened five times in five with 1 ms between the keys, and never with 3 ms or more.
+- Input: on puzzle 1 write four. Send 5, which wins, and Ctrl-Z 1 ms later. Wait two seconds, end
+  the suspended game with SIGKILL, and start again.
+- Right: the puzzle is won. README.md says that the game saves as you play, and the same ticket that
+  a kill or a crash loses the last second at most.
+- Seen: the game had drawn `New!`, but the next run is unsolved, at attempt 1. The win is kept after
+  `fg`, a plain `kill` or closing the terminal.
+
+### For the owner to decide
+- Should a relative `XDG_STATE_HOME` be ignored? With `XDG_STATE_HOME="~/.local/state"`, whose
+  quotes keep the tilde, the game makes a folder named `~` wherever it's started. I won in one
+  folder, and from another the book showed `0 of 23 found`. `--save=~/s` makes such a folder too.
