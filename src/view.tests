@@ -1290,3 +1290,15 @@ test "a hint with (found) is shown in full below the longest signs and a loop" {
   player.app.notice = "Hint: press 1 to move \"{longest}\" here. (found)"
   player.check_windows()
 }
+
+test "a hint takes the nearest win, though it's in the book and another isn't" {
+  (level, winning_keys, hint, tally) = each(
+    ("]", "4", `Hint: press 4 to add "little". (found)`, "1 of"),
+    ("]]", "four\r", `Hint: write "four" here. (found)`, "1 of 2 found."),
+  )
+
+  var player = Player()
+  expect table_lines(player.press("{level}{winning_keys}{restart}?")).has(hint)
+  won = player.press(winning_keys)
+  expect won.contains("after 1 attempt!") and won.contains("Found before. {tally}")
+}
