@@ -32,8 +32,8 @@ pub fn next_hint(game: Game) -> Hint? {
     if game.puzzle.wording.tells_truth(next) { hint.is_found == game.past_wins.entries.has(next) }
   }
 
-  // With an empty book or a full one, there's never a detour.
-  claim if result is some(hint) and (game.past_wins.entries.is_empty() or has_full_book(game)) {
+  // Whatever the book holds, there's never a detour.
+  claim if result is some(hint) {
     any goal: Version {
       is_nearest_win(game.puzzle.wording, game.current, goal)
         and leads_toward(hint.step, game.current, goal)

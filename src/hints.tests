@@ -215,6 +215,33 @@ test "from every position on small signs, a hint is one attempt nearer to a new 
   }
 }
 
+test "from every position on small signs, with any book, a hint is one attempt nearer to a win" {
+  set_time_limit(120s)
+  text = each(pair(), catalog.designs[0].wording, catalog.designs[2].wording)
+  design = Design { title: "", advice: "", wording: text, first_numbers: [8, 8] }
+  junctions = explore(Game(puzzle.issue(design) else panic("not issued")))
+  versions = solver.true_versions(text)
+  fewest = fewest_attempts(junctions, versions)
+
+  // The book lacks each version alone, and then half of them.
+  for missing in versions.chunks(1).list() + [versions[versions.size / 2..]] {
+    entries = versions.filter(version => not missing.has(version))
+    fewest_to_new = fewest_attempts(junctions, missing)
+    for from, junction in junctions {
+      if junction.game.is_won() { continue }
+      var game = with_book(junction.game, entries)
+      hint = next_hint(game) else panic("there's no hint")
+      play(edit game, hint.step)
+      expect fewest[game.current] == fewest[from] - 1
+
+      // It leads to a new version exactly when one is as near as any win.
+      for version in [from, game.current] {
+        expect hint.is_found == (fewest_to_new.get(version) != fewest[version])
+      }
+    }
+  }
+}
+
 // So writing it first opens a way to any version, and the search for a hint ends.
 test "no true version has the largest number" {
   text = catalog.designs[each(0..catalog.designs.size)].wording
