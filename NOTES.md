@@ -9,8 +9,7 @@
 4. A loop is announced when, and only when, I'm back at exactly an earlier state: the same numbers,
    and the same padding on the same signs.
 5. I can only pad with words from the puzzle's list, and with no more of them than it allows.
-6. If I follow each hint, I win with a version that isn't in my book, in the fewest attempts in
-   which that's possible from where I stood. If the book is full, I win in the fewest of all.
+6. If I follow each hint, I win in the fewest attempts that are possible from where I stood.
 7. Typing a number word never quits the game, and after a stray Esc it writes what it would have
    written without one.
 8. Quitting and coming back changes nothing about my attempts, loops, wins, books or bests.
@@ -41,8 +40,6 @@
 - A hint names one attempt. It selects the place from which to follow it, and can be followed at
   once, so it never adds a word when there's no room. It's shown in full at 80 by 24. The same signs
   with the same entries in the book always get the same hint, and asking isn't an attempt.
-- A way to a new version can't pass through a found one, which would win first. Hints go around it,
-  even by a change that a later hint takes back, and those attempts count toward which is nearest.
 - Where several attempts lead to the chosen version equally soon, a hint drops a word if it can, or
   else adds or moves one, or else writes a number. It takes the first such word or number.
 - While the offer to quit shows, q or Q quits with status 0. Neither a paste nor a resize closes it.

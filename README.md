@@ -19,7 +19,7 @@ Use a terminal of 80 by 24 or more, whose font has Braille dots.
 | arrows, Tab | Choose a number. The letters that it counts are underlined. |
 | 1 to 6 | Put a padding word on the sign that you're correcting, or take it off. |
 | = | Copies the present count onto the sign, to save typing it. |
-| ? | Gives a hint: one attempt on a shortest way to a version that you haven't found. |
+| ? | Gives a hint: one attempt on a shortest way to a win. |
 | / | Shows the puzzle's book. Up and Down scroll it, and Esc or / closes it. Any other key closes it and does its usual job. |
 | [ and ] | Go to the previous or the next puzzle. |
 | Ctrl-R | Restarts the puzzle. Its book and its best stay. |
@@ -38,16 +38,17 @@ The book also has your best: the fewest attempts in which you've won that puzzle
 aided if you were given a hint since the puzzle was last restarted, even in an earlier run.
 
 ## Hints
-Hints lead to a true version that isn't in the open puzzle's book, and of those, to one that takes
-the fewest attempts from the signs as they stand. Every entry counts, aided or not, from this run or
-an earlier one. A version that you've found would still win, so hints go around it. That can mean
-writing a wrong number or dropping a word, which a later hint puts right.
+Hints win in the fewest attempts that are possible from the signs as they stand. Among the nearest
+wins, they prefer a version that isn't in the open puzzle's book. Every entry counts, aided or not,
+from this run or an earlier one.
 
-Once the book is full, hints lead to the nearest win, and say so:
+They never go further for a new version. If all of the nearest wins are in the book, hints lead to
+one of those and say so, even if the book isn't full:
 
 > Hint: write "four" here. (found)
 
-`(found)` means that following the hints will win with a version that's already in your book.
+`(found)` means that following the hints will win with a version that's already in your book. To be
+led to another, change some numbers or padding first.
 
 ## The save
 The game saves as you play: the books, the bests, every puzzle's attempts and which puzzle is open.
@@ -102,12 +103,13 @@ succeeds. Each change tries again, and so does quitting.
 - Choosing a number or a puzzle steps through them in order, and wraps around. The search for an
   unsolved puzzle finds one unless every book has an entry. That Enter opens it is only tested.
 - The solver misses no true version that keeps to the padding rules.
-- Until the win, the search for a hint never comes back empty. That it ends is only tested.
+- Until the win, there's always a hint.
 - A hint picks an attempt that's allowed, so it never adds a word when there's no room.
-- That attempt begins a shortest way to a version that isn't in the book, with no other win on the
-  way. With an empty or a full book, it goes straight toward a nearest true version.
-- A hint ends with `(found)` exactly when the book has every true version. If its attempt wins, it
-  says `(found)` exactly when that version is in the book.
+- Whatever the book holds, that attempt begins a shortest way to a win, and goes straight toward a
+  nearest true version.
+- A hint ends with `(found)` exactly when the book has all of the nearest wins, and following it
+  doesn't change whether that's so. If its attempt wins, it says `(found)` exactly when that version
+  is in the book.
 
 It's only tested that a hint's words name the attempt that it picked, and that it selects the right
 place. That the version it leads to is a true one is checked on every hint.
@@ -152,7 +154,7 @@ return, so they don't rule out a panic.
 ## The code
 The rules are in src/wording.stet (signs and counts), src/puzzle.stet, src/game.stet and
 src/book.stet. The puzzles are in src/catalog.stet, src/solver.stet finds their true versions, and
-src/hints.stet leads to a new one. src/app.stet has the interface's state, and src/view.stet its
+src/hints.stet leads to one. src/app.stet has the interface's state, and src/view.stet its
 keys and layout. src/keyboard.stet keeps Esc and "One" apart. src/progress.stet has the save's
 format, src/save_file.stet opens and writes it, and src/autosave.stet decides when. src/proofs/ has
 lemmas, and src/model.tests is the model that the screen is tested against.

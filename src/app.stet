@@ -248,7 +248,8 @@ pub fn App.give_hint(edit self) {
   claim @level == old @level and @game().current == was.current
   claim @game().is_aided == (was.is_aided or not was.is_won())
   claim if not was.is_won() {
-    @notice.starts_with("Hint: ") and @notice.ends_with(" (found)") == hints.has_full_book(was)
+    @notice.starts_with("Hint: ")
+      and @notice.ends_with(" (found)") == hints.has_found_every_nearest_win(was, was.current)
   }
 
   hint = hints.next_hint(@game()) else return @explain(:already_won)

@@ -143,24 +143,26 @@ test "with an empty or a full book, a hint goes straight for the nearest win" (p
   expect next_hint(full) == direct_step(game).map(step => Hint { step, is_found: true })
 }
 
-test "hints lead to a version that the book lacks, whatever the order of its entries" (
+test "hints lead to a nearest win, and a new one if they can, whatever the order of the book" (
   position: Position,
   gaps: [u16; 3],
 ) {
   start = game_at(position)
   if start.is_won() { return }
   versions = solver.true_versions(start.puzzle.wording)
+    .sorted_by(version => distance(start.current, version))
+  fewest = distance(start.current, versions[0])
   missing = gaps.map(gap => versions[gap % versions.size])
+  can_be_new = missing.any(version => distance(start.current, version) == fewest)
   entries = versions.filter(version => not missing.has(version))
-  var game = with_book(start, entries), visited = Set<Version>()
-  while next_hint(game) is some(hint) {
-    expect not hint.is_found and next_hint(with_book(game, entries.reversed())) == hint
-    visited.add(game.current)
+  var game = with_book(start, entries)
+  for _ in 0..fewest {
+    hint = next_hint(game) else panic("there's no hint")
+    expect hint.is_found != can_be_new and next_hint(with_book(game, entries.reversed())) == hint
     play(edit game, hint.step)
-    expect not visited.has(game.current)
   }
 
-  expect missing.has(game.current)
+  expect game.is_won() and missing.has(game.current) == can_be_new
 }
 
 // A game that shows some version, and the versions from which one attempt leads to that one.
@@ -194,27 +196,6 @@ fn fewest_attempts(junctions: Map<Version, Junction>, goals: [Version]) -> Map<V
   fewest
 }
 
-test "from every position on small signs, a hint is one attempt nearer to a new version" {
-  set_time_limit(120s)
-  text = each(pair(), catalog.designs[0].wording, catalog.designs[2].wording)
-  design = Design { title: "", advice: "", wording: text, first_numbers: [8, 8] }
-  junctions = explore(Game(puzzle.issue(design) else panic("not issued")))
-  versions = solver.true_versions(text)
-
-  // The book lacks each version alone, and then half of them.
-  for missing in versions.chunks(1).list() + [versions[versions.size / 2..]] {
-    entries = versions.filter(version => not missing.has(version))
-    fewest = fewest_attempts(junctions, missing)
-    for from, junction in junctions {
-      if junction.game.is_won() { continue }
-      var game = with_book(junction.game, entries)
-      hint = next_hint(game) else panic("there's no hint")
-      play(edit game, hint.step)
-      expect fewest.get(game.current) == fewest[from] - 1 and not hint.is_found
-    }
-  }
-}
-
 test "from every position on small signs, with any book, a hint is one attempt nearer to a win" {
   set_time_limit(120s)
   text = each(pair(), catalog.designs[0].wording, catalog.designs[2].wording)
@@ -240,10 +221,4 @@ test "from every position on small signs, with any book, a hint is one attempt n
       }
     }
   }
-}
-
-// So writing it first opens a way to any version, and the search for a hint ends.
-test "no true version has the largest number" {
-  text = catalog.designs[each(0..catalog.designs.size)].wording
-  expect solver.true_versions(text).all(version => not version.numbers.has(numbers.largest))
 }

@@ -1235,14 +1235,7 @@ test "hints find another version after each restart" {
   }
 }
 
-test "hints change their order so as not to win with a found version on the way" {
-  var player = Player()
-  _ = player.press("]]four\r{restart}")
-  expect player.read_and_follow_hints() == [`write "one" here.`, `write "four" here.`]
-  expect player.press("").contains("New! 2 of 2 found.")
-}
-
-test "hints make a detour if every direct way wins with a found version" {
+test "hints make no detour around found versions, even for the last one" {
   last = "This old green notice contains {each("five", "four")} e's and four t's."
   var player = Player()
   text = player.app.game().puzzle.wording
@@ -1253,7 +1246,9 @@ test "hints make a detour if every direct way wins with a found version" {
   // There's no room for "old", and with either number of e's, dropping "honest" would win.
   expect signs_on(player.press("{restart}15four\rfour\r"))
     == ["This honest green notice contains four e's and four t's."]
-  player.expect_new_win_by_hints(4, "23 of 23")
+  said = player.read_and_follow_hints()
+  expect said.size == 1 and said[0].ends_with(". (found)")
+  expect player.press("").contains("Found before. 22 of 23 found.")
 }
 
 test "the same attempt is marked (found) only when it wins with a version in the book" {

@@ -73,12 +73,12 @@ fn time_full_books() {
   next.quit()
 }
 
-fn time_hints_to_the_last_version() {
+fn time_hints_with_one_version_left() {
   io.save("state/sentence/progress", largest_save(missing_versions: 1))
 
   var run = driver.start()
   run.press("/", "719 of 720 found")
-  check_time("a hint to the last version", time_for_a_key, presses, _ => {
+  check_time("a hint with one version left", time_for_a_key, presses, _ => {
     run.press("?", "Hint:")
     run.press("t", "› two")
   })
@@ -90,5 +90,5 @@ fn time_hints_to_the_last_version() {
 fn main() {
   io.make_folders("state/sentence")
   time_full_books()
-  time_hints_to_the_last_version()
+  time_hints_with_one_version_left()
 }

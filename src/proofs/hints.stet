@@ -1,20 +1,8 @@
-// Which wins a hint may lead to, and what it means for it to begin a shortest way to one.
+// What it means for a win to be the nearest, and for a hint to begin a shortest way to one.
 part of hints
 
 spec fn is_win(text: Wording, version: Version) -> Bool {
   text.allows(version) and text.tells_truth(version)
-}
-
-pub spec fn has_full_book(game: Game) -> Bool {
-  every version: Version {
-    if is_win(game.puzzle.wording, version) { game.past_wins.entries.has(version) }
-  }
-}
-
-// A version that hints may lead to.
-spec fn is_wanted(game: Game, version: Version) -> Bool {
-  is_win(game.puzzle.wording, version)
-    and (has_full_book(game) or not game.past_wins.entries.has(version))
 }
 
 // An attempt makes one allowed change, and none follows a win.
@@ -50,25 +38,23 @@ spec fn is_possible(text: Wording, from: Version, step: Step) -> Bool {
   }
 }
 
-// After the step, a wanted version is nearer than any was before it.
-spec fn begins_shortest_way(game: Game, step: Step) -> Bool {
-  text = game.puzzle.wording
-  is_possible(text, game.current, step) and any goal: Version, attempts: Int {
-    is_wanted(game, goal)
-      and can_reach(text, after(game.current, step), goal, attempts)
-      and every other: Version {
-        if is_wanted(game, other) { not can_reach(text, game.current, other, attempts) }
-      }
+fn after(from: Version, step: Step) -> Version {
+  var next = copy from
+  match step {
+    :write(blank, number) => next.numbers[blank] = number
+    :add(word, sign) | :move(word, sign) => next.padding[word] = sign
+    :remove(word, _) => next.padding[word] = none
   }
+
+  next
 }
 
-// The same, for a list of goals.
-spec fn is_best_step(text: Wording, from: Version, goals: [Version], step: Step) -> Bool {
+// After the step, a win takes fewer attempts than any did before it.
+spec fn begins_shortest_way(text: Wording, from: Version, step: Step) -> Bool {
   is_possible(text, from, step) and any goal: Version, attempts: Int {
-    goals.has(goal)
-      and is_win(text, goal)
+    is_win(text, goal)
       and can_reach(text, after(from, step), goal, attempts)
-      and every other in goals {
+      and every other: Version {
         if is_win(text, other) { not can_reach(text, from, other, attempts) }
       }
   }
@@ -81,6 +67,14 @@ spec fn is_nearest_win(text: Wording, from: Version, goal: Version) -> Bool {
     if is_win(text, other) {
       attempts_between(from, goal) <= attempts_between(from, other)
     }
+  }
+}
+
+pub spec fn has_found_every_nearest_win(game: Game, from: Version) -> Bool {
+  require game.puzzle.wording.fits(from)
+
+  every goal: Version {
+    if is_nearest_win(game.puzzle.wording, from, goal) { game.past_wins.entries.has(goal) }
   }
 }
 
