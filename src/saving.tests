@@ -1,5 +1,6 @@
 // These tests run whole games on a simulated machine, each on a terminal of its own.
 import file_details
+import io
 import unix
 import extra/tui
 import server/scenarios {
@@ -150,7 +151,7 @@ test "a damaged save is refused, and --no-save leaves it alone too" with scenari
   arguments = each("--no-save", "--no-save --save {usual_save}")
   on_a_machine(() => {
     win_three_times()
-    whole = read_file_bytes(usual_save) else panic("there's no save")
+    whole = saved_bytes()
     damaged = if is_cut { whole[..whole.size / 2] } else { "hello".bytes }
     write_file(usual_save, damaged)
     expect_refusal("damaged")
@@ -321,5 +322,45 @@ test "changes that come during a slow write are saved, however the game ends" wi
     expect game.wait_for_exit(2s) is not none
     set_disk_fault(:ok)
     _ = start_game("3: 4 4")
+  })
+}
+
+fn remove(path: Path) {
+  main_host().run_function(() => io.remove_tree(path) catch e { panic("{e}") })
+}
+
+fn saved_bytes(path: Str = usual_save) -> List<u8> {
+  read_file_bytes(path) else panic("there's no save")
+}
+
+test "a forgotten game doesn't write over another game's win" with scenarios {
+  removed: Path = each("d", "d/s.lock")
+  on_a_machine(() => {
+    forgotten = start_game(fresh_sign, "--save d/s")
+    remove(removed)
+    second = start_game(fresh_sign, "--save d/s")
+    press(second, "four\r5", "New!")
+    quit(second)
+
+    press(forgotten, "=", "Not saved")
+    press(forgotten, "\x1b", "Quit? Your progress isn't saved.")
+    forgotten.type_text("q")
+    expect forgotten.wait_for_exit(1s) == 0
+    press(start_game("", "--save d/s"), "/", "1 of 23 found")
+  })
+}
+
+test "nor does a game write over a backup that's restored while it runs" with scenarios {
+  on_a_machine(() => {
+    first = start_game(fresh_sign, "--save backup")
+    press(first, "four\r5", "New!")
+    quit(first)
+
+    game = start_game(fresh_sign)
+    write_file(usual_save, saved_bytes("backup"))
+    press(game, "=", "Not saved")
+    quit(game)
+    expect game.stderr().lines().size == 1 and game.stderr().contains("progress wasn't saved")
+    expect saved_bytes() == saved_bytes("backup")
   })
 }
