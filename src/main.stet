@@ -2,6 +2,7 @@
 //
 // The Sentence That Counts Itself. This takes over the terminal, and runs the game on it.
 import cli
+import file_changes { Snapshot }
 import io
 import screen_io { ScreenIo }
 import settings
@@ -26,7 +27,9 @@ Options is cli.Cli { save as "--save PATH" }
 
 // Nothing is written until the lock has been taken and the save has been accepted.
 claim before io.save(_, _) { io.lock returned _ and progress.decode returned _ }
-claim never uses files except [files.read, io.lock, io.make_folders, io.save]
+
+// Nothing is written without a look at what it replaces.
+claim never uses files except [files.read, io.lock, io.make_folders, Snapshot.replace_if_unchanged]
 
 // How long the program has to finish after a signal such as SIGTERM.
 const time_to_stop = 5s

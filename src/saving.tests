@@ -364,3 +364,92 @@ test "nor does a game write over a backup that's restored while it runs" with sc
     expect saved_bytes() == saved_bytes("backup")
   })
 }
+
+type Meddling =
+  | nothing
+  | delete
+  | put(List<u8>)
+  // One of the saves that this game has written, counting back from the latest.
+  | restore(age: u8)
+  | move_folder_away_and_back
+
+fn rename(from: Path, to: Path) {
+  main_host().run_function(() => io.rename(from, to) catch e { panic("{e}") })
+}
+
+test "a change is saved exactly when the save is missing or is as the game last wrote it" (
+  meddlings: [Meddling; 5],
+) with scenarios {
+  on_a_machine(() => {
+    game = start_game(fresh_sign, "--save d/s")
+    var written: List<List<u8>> = [saved_bytes("d/s")]
+    for meddling in meddlings {
+      match meddling {
+        :nothing => {}
+        :delete => remove("d/s")
+        :put(contents) => write_file("d/s", contents)
+        :restore(age) => write_file("d/s", written.reversed()[age % written.size])
+        :move_folder_away_and_back => {
+          rename("d", "away")
+          press(game, "=", "Not saved")
+          rename("away", "d")
+        }
+      }
+
+      before = read_file_bytes("d/s")
+      is_foreign = before is not none and before != written.last()
+      press(game, "=", "")
+      expect screen(game).contains("Not saved") == is_foreign
+      expect (read_file_bytes("d/s") == before) == is_foreign
+      if not is_foreign { written.push(saved_bytes("d/s")) }
+    }
+
+    last = saved_bytes("d/s")
+    quit(game)
+    expect saved_bytes("d/s") == last
+    expect game.stderr().contains("wasn't saved") == (last != written.last())
+  })
+}
+
+test "a save that's replaced during a slow write is left alone too" with scenarios {
+  pause = 25ms + 50ms * each(0..6)
+  is_starting = each(false, true)
+  on_a_machine(() => {
+    quit(start_game(fresh_sign))
+    set_disk_fault(:slow(100ms))
+    game = start_command("", has_terminal: true)
+    if not is_starting {
+      wait(1s)
+      game.type_text("=")
+    }
+
+    wait(pause)
+    write_file(usual_save, "a backup")
+    wait(1s)
+    expect saved_bytes() == "a backup".bytes
+  })
+}
+
+test "a game knows its own write, even one that failed at its last step" with scenarios {
+  good_syncs = each(0, 1)
+  on_a_machine(() => {
+    game = start_game(fresh_sign)
+    set_disk_fault(:error_after(good_syncs))
+    for _ in 0..2 { press(game, "=", "Not saved") }
+    set_disk_fault(:ok)
+    press(game, "=\x1b", "3: 4 4")
+    expect screen(game).contains("Quit? Your progress is saved.")
+  })
+}
+
+test "a deleted save is written again at the next change, and not by quitting" with scenarios {
+  keys = each("", "=")
+  on_a_machine(() => {
+    game = start_game(fresh_sign)
+    press(game, "=", "1: 5 5")
+    remove(usual_save)
+    press(game, keys, "1: 5 5")
+    quit(game)
+    expect (read_file_bytes(usual_save) is none) == keys.is_empty() and game.stderr() == ""
+  })
+}
