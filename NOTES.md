@@ -18,6 +18,8 @@
 11. A hint says `(found)` exactly when following it, and each hint after it, wins with a version
     that's already in my book.
 12. Until I win there's always a hint, however full the book is.
+13. A running game never writes over progress that something else has put in its save since it last
+    wrote it.
 
 ## Other rules
 - Number words run from zero to ninety-nine. After "one" the letter has no plural, so that sign has
@@ -52,6 +54,8 @@
 - The game writes the save as it starts, to find out whether it can. It also refuses to start if
   the save isn't a plain file, or if nothing says where the save is.
 - Missing folders are made at the start. If the save's folder is removed during play, saving fails.
+- Only the save's bytes decide whether something else has changed it, and emptying it is a change.
+  Saving works again once it's deleted, or is put back as the game last wrote it.
 - While saving fails, each change tries again, and so does quitting. If that last try fails, a line
   on standard error says so, and the exit status is the usual one.
 - With 10,000 attempts on a puzzle and every book full, neither starting nor a key has a wait that

@@ -68,6 +68,14 @@ If the save can't be read or written, is in use or is damaged, the game says so,
 and exits with status 1. If saving fails during play, the screen says `Not saved` until a save
 succeeds. Each change tries again, and so does quitting.
 
+If something else changes the save's contents during play, such as another game or a restored
+backup, the game leaves it untouched. That counts as a failed save: from your next change the screen
+says `Not saved`, and quitting warns you. Start again to play on from what the save now holds. The
+game looks just before it replaces the file, so it can't notice a change at that very moment.
+
+Saving goes on if the folder is moved away and back. A save that you delete during play is written
+again at the next change, and not by quitting alone.
+
 ## What's proved
 - A sign reads as its opening, the padding words that are on it, a phrase for each of its numbers,
   and its closing. The pieces that are handed to the screen spell exactly that.
@@ -100,7 +108,9 @@ succeeds. Each change tries again, and so does quitting.
 - Nothing is written to a save until its lock has been taken and its contents have been accepted,
   and with `--no-save` it isn't opened. That the lock keeps other games out, and that those contents
   are the file's, is only tested.
-- Choosing a number or a puzzle steps through them in order, and wraps around. The search for an
+- During play, a save is only written over if it was found to be missing, or to hold the game's own
+  last write or its last try at one. That a change after that look is noticed is only tested.
+ through them in order, and wraps around. The search for an
   unsolved puzzle finds one unless every book has an entry. That Enter opens it is only tested.
 - The solver misses no true version that keeps to the padding rules.
 - Until the win, there's always a hint.
@@ -133,10 +143,10 @@ return, so they don't rule out a panic.
   that the offer to quit is showing. Longer games write every number in every puzzle, and close a
   loop of 162 attempts.
 - Each puzzle's total, and that all 1,031 versions can be won, and then read in full in the book.
-- Saving, on a simulated machine: where the save is, each refusal, several games at once, a full or
-  slow disk, signals, kills and power cuts. A save is refused if it's cut anywhere, or has any bit
-  flipped. The built program is also killed and restarted, and is timed with 10,000 attempts on a
-  puzzle and every book full.
+- Saving, on a simulated machine: where the save is, each refusal, several games at once, a save
+  that's replaced, deleted or moved during play, a full or slow disk, signals, kills and power cuts.
+  A save is refused if it's cut anywhere, or has any bit flipped. The built program is also killed
+  and restarted, and is timed with 10,000 attempts on a puzzle and every book full.
 - Quitting, and that every number word and every other key does the same after a stray Esc as
   without one. That Esc and a quick letter are two keys is tested on the whole program.
 - That the longest signs and their messages aren't cut off, at 24 to 40 rows and three widths.

@@ -36,7 +36,7 @@ pub fn Backlog.report(edit self, has_failed: Bool) {
 pub fn Backlog.is_behind(self) -> Bool { @is_due or @has_failed }
 
 // Runs until it's canceled. A write that's cut short by that counts as failed.
-pub fn keep_saving(file: SaveFile) {
+pub fn keep_saving(edit file: SaveFile) {
   while work_is_due.wait_for_item(() => Autosave.take_due()) is :ok(app) {
     var has_failed = false
     file.write(app) catch _ { has_failed = true }
@@ -45,7 +45,7 @@ pub fn keep_saving(file: SaveFile) {
 }
 
 // Saves whatever `keep_saving` didn't, once that has ended, even after a signal.
-pub fn finish(file: SaveFile, app: App) {
+pub fn finish(edit file: SaveFile, app: App) {
   _ = Autosave.offer(app)
   if Autosave.is_behind() { as_cleanup(() => file.write(app)) }
 }

@@ -26,7 +26,7 @@ data Options {
 Options is cli.Cli { save as "--save PATH" }
 
 // Nothing is written until the lock has been taken and the save has been accepted.
-claim before io.save(_, _) { io.lock returned _ and progress.decode returned _ }
+claim before Snapshot.replace_if_unchanged(_, _, _) { io.lock returned _ and progress.decode returned _ }
 
 // Nothing is written without a look at what it replaces.
 claim never uses files except [files.read, io.lock, io.make_folders, Snapshot.replace_if_unchanged]
@@ -46,15 +46,16 @@ fn run_view(edit app: App, before_pass: concurrent fn(edit App)) -> ui.Ending {
   }
 }
 
-fn run_and_save(edit app: App, file: SaveFile) -> ui.Ending {
+fn run_and_save(edit app: App, edit file: SaveFile) -> ui.Ending {
   with Autosave = Backlog(app) {
-    ending = tasks.cancel_when(
+    ending = tasks.cancel_when_with(
+      edit file,
       () => run_view(edit app, (edit draft) => draft.saving = Autosave.offer(draft)),
-      () => autosave.keep_saving(file),
+      (edit lent) => autosave.keep_saving(edit lent),
     )
 
     // Signals are still being caught here, so one can't end the program in the middle of this.
-    autosave.finish(file, app) catch e {
+    autosave.finish(edit file, app) catch e {
       Log.line("sentence: your latest progress wasn't saved: {e}")
     }
 
@@ -63,10 +64,10 @@ fn run_and_save(edit app: App, file: SaveFile) -> ui.Ending {
 }
 
 // Takes over the terminal, plays, and then puts the terminal back. Returns the exit status.
-fn play(take app: App, file: SaveFile?) -> u8 {
+fn play(take app: App, take file: SaveFile?) -> u8 {
   (ending, received) = terminal.full_screen(time_to_stop, screen => with ScreenIo = screen.io() {
-    if file is some(save) {
-      run_and_save(edit app, save)
+    if edit file is some(save) {
+      run_and_save(edit app, edit save)
     } else {
       run_view(edit app, _ => {})
     }

@@ -1,11 +1,20 @@
-// The save on the disk. Only a save that `open` has accepted can be written.
+// The save on the disk. Only a save that `open` has accepted can be written, and only while it
+// holds what this game put there.
+import file_changes { Snapshot }
 import file_details
 import io
 import system { FsError, Setting }
 import ./app { App }
 import ./progress { Damage }
 
-pub type SaveFile { path: Path, lock: io.Lock }
+pub type SaveFile {
+  path: Path,
+  lock: io.Lock,
+  // The latest of this game's writes that's known to have reached the save.
+  written: List<u8>,
+  // The latest that it began. A write can fail after its bytes have taken the save's place.
+  attempted: List<u8>,
+}
 
 pub type Refusal = in_use | unreadable(FsError) | unwritable(FsError) | damaged(Damage)
 
@@ -27,16 +36,41 @@ pub fn open(place: Setting) -> (SaveFile, App) {
     fail if e.reason is :busy { Refusal.in_use } else { Refusal.unwritable(e.reason) }
   }
 
-  saved = read_if_there(path) catch e { fail Refusal.unreadable(e.reason) }
-  app = progress.decode(saved) catch damage { fail Refusal.damaged(damage) }
+  found = file_changes.snapshot(path) catch e { fail Refusal.unreadable(e.reason) }
+  app = progress.decode(found.bytes else []) catch damage { fail Refusal.damaged(damage) }
 
   // Only writing shows whether it can be written.
-  file = SaveFile { path, lock }
-  file.write(app) catch e { fail Refusal.unwritable(e.reason) }
-  (file, app)
+  written = progress.encode(app)
+  found.replace_if_unchanged(path, written) catch e { fail Refusal.unwritable(e.reason) }
+  (SaveFile { path, lock, written, attempted: written }, app)
 }
 
-pub fn SaveFile.write(self, app: App) { io.save(@path, progress.encode(app)) }
+// The lock isn't enough here, since it can be removed, and only other games heed it.
+pub fn SaveFile.write(edit self, app: App) {
+  // Only a save that's missing, or that holds this game's own last write, is written over.
+  claim before Snapshot.replace_if_unchanged(replaced, _, _) {
+    if replaced.bytes is some(contents) { contents == old @written or contents == old @attempted }
+  }
+
+  // Nothing else's contents are ever taken for this game's own.
+  claim @attempted == old @attempted or any progress.encode(_) returned own { @attempted == own }
+  claim if succeeds {
+    @written == @attempted
+  } else {
+    @written == old @written or @written == old @attempted
+  }
+
+  check_kind(@path)
+  found = file_changes.snapshot(@path)
+  if found.bytes is some(contents) {
+    if contents != @written and contents != @attempted { fail io.error(@path, :changed) }
+    @written = contents
+  }
+
+  @attempted = progress.encode(app)
+  found.replace_if_unchanged(@path, @attempted)
+  @written = @attempted
+}
 
 // Reading a pipe might never end, and a folder or a device shouldn't get a lock beside it.
 fn check_kind(path: Path) {
@@ -51,8 +85,4 @@ fn take_lock(place: Setting) -> io.Lock {
   io.make_folders("{place.parent_folder()}")
   target = file_details.resolve_link("{place}")
   io.lock("{target}.lock", wait: 0s)
-}
-
-fn read_if_there(path: Path) -> List<u8> {
-  io.read(path) catch io.Error { reason: :missing, .. } { [] }
 }
