@@ -26,7 +26,9 @@ data Options {
 Options is cli.Cli { save as "--save PATH" }
 
 // Nothing is written until the lock has been taken and the save has been accepted.
-claim before Snapshot.replace_if_unchanged(_, _, _) { io.lock returned _ and progress.decode returned _ }
+claim before Snapshot.replace_if_unchanged(_, _, _) {
+  io.lock returned _ and progress.decode returned _
+}
 
 // Nothing is written without a look at what it replaces.
 claim never uses files except [files.read, io.lock, io.make_folders, Snapshot.replace_if_unchanged]

@@ -82,3 +82,8 @@ test "it says so if there's no terminal" {
   Terminal.attached = false
   expect main() == 1 and Log.lines.any(line => line.contains("can't use the terminal"))
 }
+
+test "Ctrl-H erases a letter, as Backspace does" {
+  Env.vars["TERM"] = each("vt220", "xterm-256color")
+  expect screen_after(["sixt\x08\r"]).contains("This notice contains five e's and six t's.")
+}
