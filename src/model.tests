@@ -9,6 +9,7 @@ import ./wording { Wording }
 pub type Command =
   | type_letters(Text)
   | erase
+  | ctrl_h
   | write(Int)
   | enter
   | copy_count
@@ -130,7 +131,7 @@ pub fn Model.apply(edit self, command: Command) {
     :come_back => @open(@level)
     :book => (@is_book_open, @typed) = (true, typed)
     :type_letters(letters) => if not @is_won() { @typed = typed + letters }
-    :erase => if not typed.is_empty() { @typed = typed[..typed.size - 1] }
+    :erase | :ctrl_h => if not typed.is_empty() { @typed = typed[..typed.size - 1] }
     :write(number) => @enter(typed + english.numbers[number])
     :enter => @enter(typed)
     :copy_count => @write(@counts()[@selected])

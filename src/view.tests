@@ -415,6 +415,7 @@ fn keys_for(command: Command) -> Text {
   match command {
     :type_letters(letters) => letters
     :erase => "\x7f"
+    :ctrl_h => "\x08"
     :write(number) => "{english.numbers[number]}\r"
     :enter => "\r"
     :copy_count => "="
@@ -760,6 +761,7 @@ type Presses = Int where 1 <= it <= 8
 type Step =
   | write(numbers.Number)
   | begin_word(numbers.Number)
+  | erase(has_typed: Bool, is_ctrl_h: Bool)
   | enter
   | copy_counts(Presses)
   | pad(PaddingKey)
@@ -779,6 +781,10 @@ fn Referee.take_step(edit self, step: Step) {
   match step {
     :write(number) => @play(:write(number))
     :begin_word(number) => @play(:type_letters(english.numbers[number].first_bytes(2)))
+    :erase(has_typed, is_ctrl_h) => {
+      if has_typed { @play(:type_letters("sixt")) }
+      @play(if is_ctrl_h { :ctrl_h } else { :erase })
+    }
     :enter => @play(:enter)
     :copy_counts(presses) => for _ in 0..presses { @play(:copy_count) }
     :pad(word) => @play(:pad(word))
