@@ -16,6 +16,7 @@ Use a terminal of 80 by 24 or more, whose font has Braille dots.
 | Key | What it does |
 |-|-|
 | a number word, then Enter | Writes it on the sign, and selects the next wrong number. Its first few letters will do. |
+| Backspace, Ctrl-H | Erase the last letter that you typed. |
 | arrows, Tab | Choose a number. The letters that it counts are underlined. |
 | 1 to 6 | Put a padding word on the sign that you're correcting, or take it off. |
 | = | Copies the present count onto the sign, to save typing it. |

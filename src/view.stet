@@ -104,7 +104,7 @@ fn handle_key(edit app: App, event: tui.Event) -> Bool {
     :key(:char(']'), :plain) | :key(:page_down, _) => app.move_level(1)
     :key(:char('r'), :ctrl) => app.restart()
     :key(:enter, _) => app.enter()
-    :key(:backspace, _) => app.erase_char()
+    :key(:backspace, _) | :key(:char('h'), :ctrl) => app.erase_char()
     :key(:escape, _) => app.back_out()
     :key(:up | :left, _) | :key(:tab, :shift) => app.move_selection(-1)
     :key(:down | :right | :tab, _) => app.move_selection(1)
