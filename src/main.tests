@@ -25,10 +25,10 @@ test "Esc and q quit, and the terminal is put back" {
   expect Stdout.out.contains("padding")
 }
 
-// Sends each burst of bytes a moment after the last, and returns what main then has on the screen.
-fn screen_after(bursts: [Str]) -> Text {
+// Sends each burst of bytes `gap` after the last, and returns what main then has on the screen.
+fn screen_after(bursts: [Str], gap: Duration = 5ms) -> Text {
   run_as_written()
-  for index, burst in bursts { Stdin.after(1s + 5ms * index, burst) }
+  for index, burst in bursts { Stdin.after(1s + gap * index, burst) }
   Stdin.after(2s, "\x03")
   _ = main()
 
@@ -86,4 +86,24 @@ test "it says so if there's no terminal" {
 test "Ctrl-H erases a letter, as Backspace does" {
   Env.vars["TERM"] = each("vt220", "xterm-256color")
   expect screen_after(["sixt\x08\r"]).contains("This notice contains five e's and six t's.")
+}
+
+test "a stray Esc and a bracket swallow no key, at once or later" {
+  screen = screen_after(["\x1b]5", "four\r"], gap: 500ms)
+  expect screen.contains("Wet paint! Please keep your bare hands off")
+  expect screen.contains("four i's and four o's.") and screen.contains("2: 4 4 +5")
+}
+
+test "nor do they swallow a number word that arrives with them" {
+  screen = screen_after(["\x1b[one\r"])
+  expect screen.contains("11. The whirlpool") and screen.contains("one e")
+  expect screen.contains("1:") and not screen.contains("2:")
+}
+
+test "nor Ctrl-C" {
+  run_as_written()
+  Stdin.after(1s, "\x1b[[")
+  Stdin.after(1500ms, "\x03")
+  Stdin.after(3s, "\x1bq")
+  expect main() == 130
 }
