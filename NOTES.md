@@ -1,5 +1,10 @@
 # Notes
 
+## Open questions
+- Should a paste that never ends time out? Esc, `[`, `200` and `~` that arrive together begin one,
+  and every key is then ignored until its closing code, even Ctrl-C. For now it waits, so that a
+  slow paste is never typed, and that Esc doesn't count as a stray one under rule 14.
+
 ## Rules that must always hold
 1. A count includes every letter on the sign: the fixed words, my number words, my padding and the
    letters being named, in either case.
@@ -20,6 +25,7 @@
 12. Until I win there's always a hint, however full the book is.
 13. A running game never writes over progress that something else has put in its save since it last
     wrote it.
+14. After a stray Esc, a key that I type half a second after the one before is never lost.
 
 ## Other rules
 - Number words run from zero to ninety-nine. After "one" the letter has no plural, so that sign has
@@ -45,8 +51,8 @@
 - Where several attempts lead to the chosen version equally soon, a hint drops a word if it can, or
   else adds or moves one, or else writes a number. It takes the first such word or number.
 - While the offer to quit shows, q or Q quits with status 0. Neither a paste nor a resize closes it.
-- Esc and a letter that arrives together with it are two keys. The exception is a capital O that's
-  followed at once by something that can't continue "One", since function keys are sent that way.
+- Esc, a capital O and an n are three keys, since "One" begins that way, though a keypad can send
+  them too. Esc, `[` and a capital E, F, O or S that arrive together are a code.
 - A new run selects the first wrong number. A half-typed word, a hint's text and an open book aren't
   kept.
 - A save is damaged if it's cut short or altered, or holds something that the rules forbid. A

@@ -30,6 +30,10 @@ Use a terminal of 80 by 24 or more, whose font has Braille dots.
 
 To see an eddy, press `=` seven times on the first sign.
 
+After a stray Esc, each key does its usual job. The exception is keys that arrive together and make
+up a whole code that terminals send, such as Esc, `[` and `A` for Up, or the code that begins a
+paste. Together means that each comes within 50 ms of the one before, or 250 ms from the fourth on.
+
 ## The book
 The puzzles have 1,031 true versions between them. Each win enters its version in that puzzle's
 book, once, and says how many you've found. A puzzle counts as solved once its book has an entry, so
@@ -149,7 +153,8 @@ return, so they don't rule out a panic.
   A save is refused if it's cut anywhere, or has any bit flipped. The built program is also killed
   and restarted, and is timed with 10,000 attempts on a puzzle and every book full.
 - Quitting, and that every number word and every other key does the same after a stray Esc as
-  without one. That Esc and a quick letter are two keys is tested on the whole program.
+  without one. Keys that look like the front of a code are tried with and without delays, and so are
+  codes and pastes that are cut at every byte.
 - That the longest signs and their messages aren't cut off, at 24 to 40 rows and three widths.
 - That all eleven puzzles are issued, lead into an eddy, can be won from the keyboard, and never
   need a number above ninety-nine. None has an accented letter or a repeated padding word.
@@ -166,8 +171,8 @@ return, so they don't rule out a panic.
 The rules are in src/wording.stet (signs and counts), src/puzzle.stet, src/game.stet and
 src/book.stet. The puzzles are in src/catalog.stet, src/solver.stet finds their true versions, and
 src/hints.stet leads to one. src/app.stet has the interface's state, and src/view.stet its
-keys and layout. src/keyboard.stet keeps Esc and "One" apart. src/progress.stet has the save's
-format, src/save_file.stet opens and writes it, and src/autosave.stet decides when. src/proofs/ has
+keys and layout. src/keyboard.stet tells a stray Esc from the codes in src/escape_codes.stet.
+src/progress.stet has the save's format, src/save_file.stet opens and writes it, and src/autosave.stet decides when. src/proofs/ has
 lemmas, and src/model.tests is the model that the screen is tested against.
 
 A save holds the puzzles by their places in the catalog, and is checked against them. So a change

@@ -1,7 +1,19 @@
-// Esc and a capital O are also how some function keys begin. The key parser would take a stray Esc
-// and "On" for one that it doesn't know, and drop all three before the view could see them. The
-// game ignores case, so this hands it a small o instead.
+// Esc is a key, and is also how a terminal's codes begin. The key parser drops anything that looks
+// like the front of a code, along with what's typed next. So this lets only whole codes through,
+// and hands it every other Esc in a form that can't begin one.
 import screen_io { ScreenIo }
+import tasks
+import extra/tui
+import ./escape_codes
+
+const escape = '\x1b'
+const escape_key = "\x1b[27u"  // as kitty's keyboard protocol sends it
+const paste_start = "\x1b[200~"
+const paste_end = "\x1b[201~"
+
+// How long the rest of a code may take. Its first two bytes could well be a player's keys.
+const short_wait = 50ms
+const long_wait = 250ms
 
 pub data Keyboard {}
 
@@ -9,19 +21,91 @@ pub Keyboard is ScreenIo {
   forward size, palette, is_full_screen, hold, release, draw, write, wait_for_resize, suspend
 
   fn read(self, max_bytes: Size) -> ScreenIo.read {
-    match ScreenIo.read(max_bytes) {
-      :bytes(bytes) => :bytes(lower_the_o_of_one(bytes))
-      other => other
+    loop {
+      if Input.take_ready(max_bytes) is some(bytes) { return :bytes(bytes) }
+      if Input.time_for_rest() is some(time) {
+        // If this could be canceled, each frame of an eddy would begin the wait again.
+        rest = tasks.uncanceled(time, () => ScreenIo.read(max_bytes))
+        if rest is :bytes(bytes) { Input.receive(bytes) } else { Input.give_up() }
+      } else {
+        match ScreenIo.read(max_bytes) {
+          :bytes(bytes) => Input.receive(bytes)
+          other => return other
+        }
+      }
     }
   }
 }
 
-fn lower_the_o_of_one(take bytes: List<u8>) -> List<u8> {
-  for at in 0..bytes.size {
-    // The word goes on, is ended or erased, or has more on the way.
-    is_typed = bytes.get(at + 1) is none | some('n' | 'N' | '-' | 0..=' ' | '\x7f')
-    if bytes[at] == 'O' and is_typed { bytes[at] = 'o' }
+pub shared port Input = InputQueue { take_ready, time_for_rest, receive, give_up }
+
+pub type InputQueue {
+  // What the parser may have.
+  ready: List<u8> = [],
+  // What has arrived, and may be the front of a code.
+  held: List<u8> = [],
+  // What was held when the last wait ran out, until more arrives.
+  given_up: List<u8> = [],
+  is_pasting: Bool = false,
+}
+
+pub fn InputQueue.new() -> InputQueue { InputQueue {} }
+
+pub fn InputQueue.take_ready(edit self, max_bytes: Size) -> List<u8>? {
+  if @ready.is_empty() { return none }
+  later = @ready.split_off(min(max_bytes, @ready.size))
+  replace(edit @ready, later)
+}
+
+// How long to wait for the rest of a code, if one has begun. A paste may take any time.
+pub fn InputQueue.time_for_rest(self) -> Duration? {
+  if @held.is_empty() or @is_pasting { return none }
+  if @held.size <= 2 { short_wait } else { long_wait }
+}
+
+pub fn InputQueue.receive(edit self, bytes: [u8]) {
+  // A paste whose opening code was cut by a delay is still a paste, if its end is here to show it.
+  front = replace(edit @given_up, [])
+  if concat([front, bytes]).starts_with(paste_start) and bytes.contains(paste_end) {
+    @held.extend(front)
   }
 
-  bytes
+  @held.extend(bytes)
+  @pass_on()
+}
+
+// Takes what's held as separate keys.
+pub fn InputQueue.give_up(edit self) {
+  @given_up = replace(edit @held, [])
+  @ready.extend(@given_up.replace([escape], escape_key))
+}
+
+// Makes everything ready, up to any code that's unfinished.
+fn InputQueue.pass_on(edit self) {
+  while not @held.is_empty() {
+    var size = @held.find_or_end(escape)
+    if size == 0 {
+      match escape_codes.fit(@held) {
+        :whole(code_size) => size = code_size
+        :no_code => size = 1
+        :unfinished => return
+      }
+    }
+
+    piece = @held[..size]
+    @is_pasting = if @is_pasting { piece != paste_end.bytes } else { piece == paste_start.bytes }
+    @ready.extend(if @is_pasting { piece } else { for_the_parser(piece) })
+    @held.remove_range(0, size)
+  }
+}
+
+// Takes plain keys, a stray Esc or a whole code.
+fn for_the_parser(piece: [u8]) -> [u8] {
+  if piece.first() != escape { return piece }
+  if piece.size == 1 { return escape_key.bytes }
+
+  // It doesn't see that a few codes have ended, such as rxvt's Shift-F12. None of them has a job.
+  var parser = tui.InputParser.new(piece.size)
+  parser.push(piece)
+  if parser.next() is none { piece[..0] } else { piece }
 }

@@ -18,7 +18,7 @@ fn events_from(bursts: [Str], gap: Duration) -> List<Event> {
   for index, burst in bursts { Stdin.after(1s + gap * index, burst) }
   var events = List<Event>()
   _ = terminal.full_screen(1s, screen => with ScreenIo = screen.io() {
-    with ScreenIo = Keyboard {} {
+    with Input = InputQueue(), ScreenIo = Keyboard {} {
       ui.run(edit events, ui.Options { uses_alt: false }, (edit seen, edit provider) => {
         with ui.View = edit provider { record(edit seen) }
       })

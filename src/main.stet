@@ -12,7 +12,7 @@ import terminal
 import extra/term_ui as ui
 import ./app { App }
 import ./autosave { Autosave, Backlog }
-import ./keyboard { Keyboard }
+import ./keyboard { Input, InputQueue, Keyboard }
 import ./progress
 import ./save_file { SaveFile }
 import ./view
@@ -40,7 +40,7 @@ const time_to_stop = 5s
 // change.
 fn run_view(edit app: App, before_pass: concurrent fn(edit App)) -> ui.Ending {
   options = ui.Options { uses_mouse: false, uses_alt: false, redraw_on: autosave.status_changed }
-  with ScreenIo = Keyboard {} {
+  with Input = InputQueue(), ScreenIo = Keyboard {} {
     ui.run(edit app, options, (edit draft, edit provider) => with ui.View = edit provider {
       before_pass(edit draft)
       view.show(edit draft)

@@ -88,6 +88,14 @@ test "Ctrl-H erases a letter, as Backspace does" {
   expect screen_after(["sixt\x08\r"]).contains("This notice contains five e's and six t's.")
 }
 
+test "a bracket that arrives with a stray Esc changes puzzle" {
+  bracket = each("[", "]")
+  var app = App(), session = ui.Session.new((80, 24))
+  session.send_keys(bracket)
+  plain = session.render((edit provider) => with ui.View = edit provider { view.show(edit app) })
+  expect screen_after(["\x1b{bracket}"]) == plain.text()
+}
+
 test "a stray Esc and a bracket swallow no key, at once or later" {
   screen = screen_after(["\x1b]5", "four\r"], gap: 500ms)
   expect screen.contains("Wet paint! Please keep your bare hands off")

@@ -99,8 +99,6 @@ fn handle_key(edit app: App, event: tui.Event) -> Bool {
     :key(:char('?'), :plain) => app.give_hint()
     :key(:char('/'), :plain) => app.is_book_open = true
     :key(:char('['), :plain) | :key(:page_up, _) => app.move_level(-1)
-    // Esc and [ arrive like this if they come together.
-    :key(:char('['), :alt) => app.move_level(-1)
     :key(:char(']'), :plain) | :key(:page_down, _) => app.move_level(1)
     :key(:char('r'), :ctrl) => app.restart()
     :key(:enter, _) => app.enter()

@@ -124,11 +124,6 @@ test "a digit after a stray Esc pads the sign" {
   expect screen.contains("1: 5 3 +5") and not screen.contains("Quit?")
 }
 
-test "a bracket that arrives with a stray Esc changes puzzle" {
-  bracket = each("[", "]")
-  expect screen_after(escape + bracket) == screen_after(bracket)
-}
-
 test "neither a paste nor a resize answers the offer" {
   var player = Player()
   offer = player.press(escape)
