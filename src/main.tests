@@ -1,6 +1,6 @@
 // These tests run the real main on a fake terminal. Time is simulated, so waiting takes no time.
 import sockets { FakeSignals }
-import system { FakeDisk, FakeEnv, FakeLog, FakeStdin, FakeStdout }
+import system { FakeDisk, FakeEnv, FakeLog, FakeStdin, FakeStdout, Stdout }
 import unix { FakeTerminal }
 import extra/tui
 import ./english
@@ -114,4 +114,60 @@ test "nor Ctrl-C" {
   Stdin.after(1500ms, "\x03")
   Stdin.after(3s, "\x1bq")
   expect main() == 130
+}
+
+fn has_saved_win() -> Bool {
+  save = Fs.files.get("s") else panic("there's no save")
+  saved = progress.decode(save) catch _ { panic("the save is damaged") }
+  saved.game().is_won()
+}
+
+// Stops taking output at `stalls_at`. A call that a real terminal would then never return from is
+// the program's last, so the win has to be saved before that returns.
+data StallingOutput { stalls_at: MonotonicTime, is_mid_frame: Bool }
+
+StallingOutput is Stdout {
+  forward flush
+
+  fn write(self, data: [u8]) {
+    if Clock.monotonic() >= @stalls_at { expect has_saved_win() }
+    Stdout.write(data)
+  }
+
+  fn write_unbuffered(self, data: [u8], more_ms: Int) -> Stdout.write_unbuffered {
+    if Clock.monotonic() >= @stalls_at {
+      _ = tasks.sleep(1h)
+      if not @is_mid_frame { return :canceled }
+
+      // A cancel doesn't end a write that has begun, though other tasks still run.
+      _ = tasks.uncanceled(2s, () => tasks.sleep(1s))
+      expect has_saved_win()
+    }
+
+    Stdout.write_unbuffered(data, more_ms)
+  }
+}
+
+// Wins while the disk is full. After two seconds it has room again.
+fn play_with_an_unsaved_win() {
+  run_as_written()
+  Env.arguments = ["--save", "s"]
+  Stdin.after(1500ms, "four\r5")
+  _ = tasks.all(main, () => {
+    _ = tasks.sleep(1s)
+    Disk.free_bytes = 0
+    _ = tasks.sleep(1s)
+    expect not has_saved_win()
+    Disk.free_bytes = 1_000_000
+  })
+}
+
+test "a signal's last try at saving doesn't wait for a stalled terminal" {
+  Stdin.after(4s, "/")
+  Signals.after(5s, each(:term, :hup))
+  with Stdout = StallingOutput { stalls_at: Clock.monotonic() + 3s, is_mid_frame: false } {
+    play_with_an_unsaved_win()
+  }
+
+  expect has_saved_win()
 }
