@@ -171,3 +171,12 @@ test "a signal's last try at saving doesn't wait for a stalled terminal" {
 
   expect has_saved_win()
 }
+
+test "nor does any other ending's, wherever the terminal stalls" {
+  Stdin.after(2500ms, each("", "\x1b"))
+  Stdin.after(4s, each("", "/", "q", "\x03", "\x1a"))
+  Signals.after(5s, each(:term, :hup, :int, :quit))
+  output = StallingOutput { stalls_at: Clock.monotonic() + 3s, is_mid_frame: each(false, true) }
+  with Stdout = output { play_with_an_unsaved_win() }
+  expect has_saved_win()
+}
