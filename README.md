@@ -71,7 +71,8 @@ or empty. An empty `progress.lock` beside it keeps a second game out while one i
 
 If the save can't be read or written, is in use or is damaged, the game says so, leaves it untouched
 and exits with status 1. If saving fails during play, the screen says `Not saved` until a save
-succeeds. Each change tries again, and so does quitting.
+succeeds. Each change tries again, and so does quitting or a signal that ends the game, even if the
+terminal has stalled.
 
 If something else changes the save's contents during play, such as another game or a restored
 backup, the game leaves it untouched. That counts as a failed save: from your next change the screen

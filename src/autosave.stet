@@ -8,7 +8,7 @@ const work_is_due = tasks.Notify.new()
 // The view has to be drawn again when saving begins or stops failing.
 pub const status_changed = tasks.Notify.new()
 
-pub shared port Autosave = Backlog { offer, take_due, report, is_behind }
+pub shared port Autosave = Backlog { offer, take_due, report, try_again }
 
 // Changes that come during a write are saved together by the next one.
 pub type Backlog { latest: App, is_due: Bool = false, has_failed: Bool = false }
@@ -33,19 +33,29 @@ pub fn Backlog.report(edit self, has_failed: Bool) {
   if replace(edit @has_failed, has_failed) != has_failed { status_changed.wake_all() }
 }
 
-pub fn Backlog.is_behind(self) -> Bool { @is_due or @has_failed }
+// Makes a write due if the last one failed.
+pub fn Backlog.try_again(edit self) {
+  @is_due = @is_due or @has_failed
+  work_is_due.wake_all()
+}
 
-// Runs until it's canceled. A write that's cut short by that counts as failed.
+// Runs until it's canceled. A write that's cut short by that counts as failed. The last try is made
+// in this task too, since the view never returns while a stalled terminal has half of a frame.
 pub fn keep_saving(edit file: SaveFile) {
   while work_is_due.wait_for_item(() => Autosave.take_due()) is :ok(app) {
     var has_failed = false
     file.write(app) catch _ { has_failed = true }
     Autosave.report(has_failed)
   }
+
+  Autosave.try_again()
+  finish(edit file)
 }
 
-// Saves whatever `keep_saving` didn't, once that has ended, even after a signal.
-pub fn finish(edit file: SaveFile, app: App) {
-  _ = Autosave.offer(app)
-  if Autosave.is_behind() { as_cleanup(() => file.write(app)) }
+// Saves whatever is due, even after a signal, or else says that it couldn't.
+pub fn finish(edit file: SaveFile) {
+  app = Autosave.take_due() else return
+  tasks.uncanceled(forever, () => file.write(app)) catch e {
+    Log.line("sentence: your latest progress wasn't saved: {e}")
+  }
 }

@@ -15,6 +15,7 @@ import ./autosave { Autosave, Backlog }
 import ./keyboard { Input, InputQueue, Keyboard }
 import ./progress
 import ./save_file { SaveFile }
+import ./save_first { PutOff, SaveFirst, UnsentText }
 import ./view
 
 // A word puzzle: make each sign tell the truth about its own letters.
@@ -49,18 +50,20 @@ fn run_view(edit app: App, before_pass: concurrent fn(edit App)) -> ui.Ending {
 }
 
 fn run_and_save(edit app: App, edit file: SaveFile) -> ui.Ending {
-  with Autosave = Backlog(app) {
+  with Autosave = Backlog(app), PutOff = UnsentText {} {
     ending = tasks.cancel_when_with(
       edit file,
-      () => run_view(edit app, (edit draft) => draft.saving = Autosave.offer(draft)),
+      () => with ScreenIo = SaveFirst {} {
+        run_view(edit app, (edit draft) => draft.saving = Autosave.offer(draft))
+      },
       (edit lent) => autosave.keep_saving(edit lent),
     )
 
-    // Signals are still being caught here, so one can't end the program in the middle of this.
-    autosave.finish(edit file, app) catch e {
-      Log.line("sentence: your latest progress wasn't saved: {e}")
-    }
-
+    // After a signal, the view may have taken a key since the last try. Signals are still being
+    // caught here, so one can't end the program in the middle of this.
+    _ = Autosave.offer(app)
+    autosave.finish(edit file)
+    ScreenIo.write(PutOff.take_all())
     ending
   }
 }

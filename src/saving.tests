@@ -299,6 +299,19 @@ test "if that fails, it says so, and the last good save is still there" with sce
   })
 }
 
+test "quitting waits for the last try, however slow the disk is" with scenarios {
+  on_a_machine(() => {
+    game = start_game(fresh_sign)
+    set_disk_fault(:full)
+    press(game, "=", "Not saved")
+    set_disk_fault(:slow(10s))
+    game.type_text("\x1bq")
+    expect game.wait_for_exit(1m) == 0 and game.stderr() == ""
+    set_disk_fault(:ok)
+    _ = start_game("1: 5 5")
+  })
+}
+
 test "changes that come during a slow write are saved, however the game ends" with scenarios {
   ending = each("\x1bq", "\x03", "SIGTERM", "SIGKILL")
   pause = 50ms * each(0..8)
