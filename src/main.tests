@@ -1,7 +1,7 @@
 // These tests run the real main on a fake terminal. Time is simulated, so waiting takes no time.
 import sockets { FakeSignals }
 import system { FakeDisk, FakeEnv, FakeLog, FakeStdin, FakeStdout, Stdout }
-import unix { FakeTerminal }
+import unix { FakeTerminal, InputMode, Terminal }
 import extra/tui
 import ./english
 
@@ -179,4 +179,27 @@ test "nor does any other ending's, wherever the terminal stalls" {
   output = StallingOutput { stalls_at: Clock.monotonic() + 3s, is_mid_frame: each(false, true) }
   with Stdout = output { play_with_an_unsaved_win() }
   expect has_saved_win()
+}
+
+// Logs what the save holds at the moment that the program is suspended.
+data WatchedTerminal {}
+
+WatchedTerminal is Terminal {
+  forward is_terminal, size, set_exit_sequence, redirect_output, restore_output
+
+  fn set_input_mode(self, mode: InputMode) -> Terminal.set_input_mode {
+    if mode is :stopped { Log.line("suspended, with the win saved: {has_saved_win()}") }
+    Terminal.set_input_mode(mode)
+  }
+}
+
+test "a win just before Ctrl-Z is saved before the game is suspended" {
+  run_as_written()
+  Env.arguments = ["--save", "s"]
+  Stdin.after(1s, "four\r")
+  Stdin.after(2s, "5")
+  Stdin.after(2s + each(0ms, 1ms), "\x1a")
+  Stdin.after(3s, "\x03")
+  _ = with Terminal = WatchedTerminal {} { main() }
+  expect Log.lines == ["suspended, with the win saved: true"]
 }
