@@ -203,3 +203,10 @@ test "a win just before Ctrl-Z is saved before the game is suspended" {
   _ = with Terminal = WatchedTerminal {} { main() }
   expect Log.lines == ["suspended, with the win saved: true"]
 }
+
+test "if that save fails, Ctrl-Z still suspends the game, and play then goes on" {
+  Stdin.after(1600ms, "\x1a")
+  Stdin.after(3s, "\x1bq")
+  with Terminal = WatchedTerminal {} { play_with_an_unsaved_win() }
+  expect Log.lines == ["suspended, with the win saved: false"] and has_saved_win()
+}

@@ -12,6 +12,7 @@ import ./main
 const usual_save = "/home/me/.local/state/sentence/progress"
 const restart = "\x12"
 const down = "\x1b[B"
+const leave_full_screen = "\x1b[?1049l"
 
 fn on_a_machine(variables: [Str] = ["HOME=/home/me"], scene: fn()) {
   scenarios.run(main.main, autostart: false, settings: variables, scene)
@@ -464,5 +465,28 @@ test "a deleted save is written again at the next change, and not by quitting" w
     press(game, keys, "1: 5 5")
     quit(game)
     expect (read_file_bytes(usual_save) is none) == keys.is_empty() and game.stderr() == ""
+  })
+}
+
+test "every move is saved by the time that Ctrl-Z gives the terminal back" with scenarios {
+  pause = 50ms * each(0..8)
+  has_failed = each(false, true)
+  moves = each(0..3)
+  on_a_machine(() => {
+    game = start_game(fresh_sign)
+    if has_failed { set_disk_fault(:full) }
+    press(game, "=", "1: 5 5")
+    set_disk_fault(:slow(100ms), optional: true)
+    for _ in 0..moves {
+      game.type_text("=")
+      wait(pause)
+    }
+
+    game.type_text("\x1a")
+    wait_for(2s, () => game.terminal_output().contains(leave_full_screen))
+    game.signal(:kill)
+    expect game.wait_for_exit(1s) is not none
+    set_disk_fault(:ok)
+    _ = start_game(["1: 5 5", "2: 4 5", "3: 4 4"][moves])
   })
 }
