@@ -27,6 +27,7 @@ Use a terminal of 80 by 24 or more, whose font has Braille dots.
 | Esc | Drops a half-typed word, or offers to quit. |
 | Esc, then q | Quits. A second Esc closes the offer, and any other key closes it and does its usual job. |
 | Ctrl-C | Quits at once. |
+| Ctrl-Z | Saves any unsaved moves, and then suspends the game, even if that save failed. |
 
 To see an eddy, press `=` seven times on the first sign.
 
@@ -150,9 +151,10 @@ return, so they don't rule out a panic.
   loop of 162 attempts.
 - Each puzzle's total, and that all 1,031 versions can be won, and then read in full in the book.
 - Saving, on a simulated machine: where the save is, each refusal, several games at once, a save
-  that's replaced, deleted or moved during play, a full or slow disk, signals, kills and power cuts.
-  A save is refused if it's cut anywhere, or has any bit flipped. The built program is also killed
-  and restarted, and is timed with 10,000 attempts on a puzzle and every book full.
+  that's replaced, deleted or moved during play, a full or slow disk, a stalled terminal, Ctrl-Z,
+  signals, kills and power cuts. A save is refused if it's cut anywhere, or has any bit flipped. The
+  built program is also killed and restarted, and is timed with 10,000 attempts on a puzzle and
+  every book full.
 - Quitting, and that every number word and every other key does the same after a stray Esc as
   without one. Keys that look like the front of a code are tried with and without delays, and so are
   codes and pastes that are cut at every byte.

@@ -4,14 +4,20 @@ import ./app { App, Saving }
 import ./save_file { SaveFile }
 
 const work_is_due = tasks.Notify.new()
+const write_ended = tasks.Notify.new()
 
 // The view has to be drawn again when saving begins or stops failing.
 pub const status_changed = tasks.Notify.new()
 
-pub shared port Autosave = Backlog { offer, take_due, report, try_again }
+pub shared port Autosave = Backlog { offer, take_due, report, try_again, is_idle }
 
 // Changes that come during a write are saved together by the next one.
-pub type Backlog { latest: App, is_due: Bool = false, has_failed: Bool = false }
+pub type Backlog {
+  latest: App,
+  is_due: Bool = false,
+  is_writing: Bool = false,
+  has_failed: Bool = false,
+}
 
 pub fn Backlog.new(take already_saved: App) -> Backlog { Backlog { latest: already_saved } }
 
@@ -26,10 +32,13 @@ pub fn Backlog.offer(edit self, app: App) -> Saving {
 }
 
 pub fn Backlog.take_due(edit self) -> App? {
-  if replace(edit @is_due, false) { @latest } else { none }
+  @is_writing = replace(edit @is_due, false)
+  if @is_writing { @latest } else { none }
 }
 
 pub fn Backlog.report(edit self, has_failed: Bool) {
+  @is_writing = false
+  write_ended.wake_all()
   if replace(edit @has_failed, has_failed) != has_failed { status_changed.wake_all() }
 }
 
@@ -37,6 +46,15 @@ pub fn Backlog.report(edit self, has_failed: Bool) {
 pub fn Backlog.try_again(edit self) {
   @is_due = @is_due or @has_failed
   work_is_due.wake_all()
+}
+
+pub fn Backlog.is_idle(self) -> Bool { not (@is_due or @is_writing) }
+
+// Waits until all that has been offered is saved, or saving it has failed. Returns false if it's
+// canceled first.
+pub fn catch_up() -> Bool {
+  Autosave.try_again()
+  write_ended.wait_until(() => Autosave.is_idle())
 }
 
 // Runs until it's canceled. A write that's cut short by that counts as failed. The last try is made
