@@ -66,6 +66,9 @@ or empty. An empty `progress.lock` beside it keeps a second game out while one i
 | `--save PATH` | Uses another save. Missing folders are made. |
 | `--no-save` | Starts fresh, and reads and writes nothing, even with `--save`. |
 
+`XDG_STATE_HOME` and `--save` are taken as written. A relative path starts from the current folder,
+and the game doesn't expand `~`.
+
 **To start over,** quit the game, and delete the save or move it away:
 
     rm "${XDG_STATE_HOME:-$HOME/.local/state}/sentence/progress"
@@ -173,10 +176,11 @@ return, so they don't rule out a panic.
 ## The code
 The rules are in src/wording.stet (signs and counts), src/puzzle.stet, src/game.stet and
 src/book.stet. The puzzles are in src/catalog.stet, src/solver.stet finds their true versions, and
-src/hints.stet leads to one. src/app.stet has the interface's state, and src/view.stet its
-keys and layout. src/keyboard.stet tells a stray Esc from the codes in src/escape_codes.stet.
-src/progress.stet has the save's format, src/save_file.stet opens and writes it, and src/autosave.stet decides when. src/proofs/ has
-lemmas, and src/model.tests is the model that the screen is tested against.
+src/hints.stet leads to one. src/app.stet has the interface's state, and src/view.stet its keys and
+layout. src/keyboard.stet tells a stray Esc from the codes in src/escape_codes.stet.
+src/progress.stet has the save's format, src/save_file.stet opens and writes it, and
+src/autosave.stet decides when. src/save_first.stet keeps the terminal from getting in its way.
+src/proofs/ has lemmas, and src/model.tests is the model that the screen is tested against.
 
 A save holds the puzzles by their places in the catalog, and is checked against them. So a change
 that adds, reorders or rewords puzzles has to convert the old saves, or they'll be refused.

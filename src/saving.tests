@@ -128,6 +128,8 @@ test "the save is where the option or the variables say, and missing folders are
     ("XDG_STATE_HOME=/var/state", "", "/var/state/sentence/progress"),
     ("XDG_STATE_HOME=/var/state", "--save /new/folder/mine", "/new/folder/mine"),
     ("XDG_STATE_HOME=", "--save mine", "mine"),
+    ("XDG_STATE_HOME=", "--save=~/mine", "/here/~/mine"),
+    ("XDG_STATE_HOME=~/state", "", "/here/~/state/sentence/progress"),
   )
 
   on_a_machine(["HOME=/home/me", variable], () => {
