@@ -56,7 +56,6 @@ pub fn next_hint(game: Game) -> Hint? {
   goal = nearest_win(game)
   step = try step_toward(game.current, goal)
 
-  proof straight_step_is_possible(game.puzzle.wording, game.current, goal)
   proof going_straight_is_shortest(game.puzzle.wording, game.current, goal, step)
   proof nearest_wins_narrow(game.puzzle.wording, game.current, goal, step)
   Hint { step, is_found: game.past_wins.entries.has(goal) }

@@ -62,7 +62,6 @@ proof fn nearest_wins_narrow(text: Wording, from: Version, goal: Version, step: 
   }
 
   next = after(from, step)
-  every_step_is_an_attempt(text, from, step)
   settling_is_getting_nearer(text, from, goal, step)
   no_distance_is_no_difference(next, goal)
   prove every other: Version {
@@ -80,7 +79,6 @@ proof fn going_straight_wins(text: Wording, from: Version, goal: Version, attemp
   require attempts == attempts_between(from, goal) and (from == goal or not text.tells_truth(from))
   claim can_reach(text, from, goal, attempts)
 
-  no_distance_is_no_difference(from, goal)
   if from == goal { return }
 
   straight_step_is_possible(text, from, goal)
