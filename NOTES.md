@@ -16,7 +16,7 @@
 5. I can only pad with words from the puzzle's list, and with no more of them than it allows.
 6. If I follow each hint, I win in the fewest attempts that are possible from where I stood.
 7. Typing a number word never quits the game, and after a stray Esc it writes what it would have
-   written without one.
+   written without one, unless it arrives as part of a whole code that terminals send.
 8. Quitting and coming back changes nothing about my attempts, loops, wins, books or bests.
 9. A book holds exactly the versions that I've won with, each once.
 10. The game never writes over a save that it refused.
