@@ -54,8 +54,11 @@ const openings = ["", "[", "[[", "[?", "[<", "]", "O1", "P", "_G", "\x1b["]
 const middles = "0125;:?=/- []"
 const lasts = ["", "e", "f", "o", "s", "N", "T", "\r", "\x7f", "\x03", "\x1b"]
 
+// The recorded events are copied at each new one, so thousands of them are slow.
+type Middle = List<u8> where it.size <= 8
+
 test "keys that make no whole code all arrive, and so does any key half a second later" (
-  picks: [(u8, List<u8>, u8, u8); 8],
+  picks: [(u8, Middle, u8, u8); 8],
 ) {
   var bursts = List<Text>()
   for (opening, middle, last, later) in picks {
@@ -65,6 +68,11 @@ test "keys that make no whole code all arrive, and so does any key half a second
   }
 
   expect events_from(bursts.map(burst => burst[..]), 500ms) == as_keys(bursts.join(""))
+}
+
+test "so do more of them than one read returns" {
+  keys = "\x1b[{"0".repeat(5888)}e"
+  expect events_from([keys], 0s) == as_keys(keys)
 }
 
 test "a number word arrives whole behind a stray Esc, a bracket and any of the game's commands" {

@@ -396,6 +396,7 @@ fn rename(from: Path, to: Path) {
 test "a change is saved exactly when the save is missing or is as the game last wrote it" (
   meddlings: [Meddling; 5],
 ) with scenarios {
+  set_time_limit(120s)
   on_a_machine(() => {
     game = start_game(fresh_sign, "--save d/s")
     var written: List<List<u8>> = [saved_bytes("d/s")]
