@@ -1,10 +1,5 @@
 # Notes
 
-## Open questions
-- Should a paste that never ends time out? Esc, `[`, `200` and `~` that arrive together begin one,
-  and every key is then ignored until its closing code, even Ctrl-C. For now it waits, so that a
-  slow paste is never typed, and that Esc doesn't count as a stray one under rule 14.
-
 ## Rules that must always hold
 1. A count includes every letter on the sign: the fixed words, my number words, my padding and the
    letters being named, in either case.
@@ -30,8 +25,7 @@
 ## Other rules
 - Number words run from zero to ninety-nine. After "one" the letter has no plural, so that sign has
   one s fewer.
-- A space is typed as a hyphen, and one at the end is ignored, so "twenty-" writes twenty. Pasted
-  text is ignored.
+- A space is typed as a hyphen, and one at the end is ignored, so "twenty-" writes twenty.
 - An attempt is one change to the signs: a number written, or a padding word added, moved or
   dropped. Writing the number that's already there isn't one, and nor is a word that's half typed.
 - Adding a padding word and dropping it again is a loop, since the earlier state has returned.

@@ -32,8 +32,12 @@ Use a terminal of 80 by 24 or more, whose font has Braille dots.
 To see an eddy, press `=` seven times on the first sign.
 
 After a stray Esc, each key does its usual job. The exception is keys that arrive together and make
-up a whole code that terminals send, such as Esc, `[` and `A` for Up, or the code that begins a
-paste. Together means that each comes within 50 ms of the one before, or 250 ms from the fourth on.
+up a whole code that terminals send, such as Esc, `[` and `A` for Up. Together means that each comes
+within 50 ms of the one before, or 250 ms from the fourth on.
+
+Pasted text is ignored, and a paste doesn't time out. Once its opening code (Esc and `[200~`) has
+arrived whole, every key is ignored until its closing code (Esc and `[201~`), even Ctrl-C. The Esc
+of that opening code isn't a stray one.
 
 ## The book
 The puzzles have 1,031 true versions between them. Each win enters its version in that puzzle's
