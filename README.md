@@ -45,7 +45,8 @@ book, once, and says how many you've found. A puzzle counts as solved once its b
 restart it and look for another.
 
 The book also has your best: the fewest attempts in which you've won that puzzle unaided. A win is
-aided if you were given a hint since the puzzle was last restarted, even in an earlier run.
+aided if you were given a hint since the puzzle was last restarted, even in an earlier run, and
+whether or not you followed it.
 
 ## Hints
 Hints win in the fewest attempts that are possible from the signs as they stand. Among the nearest
