@@ -29,7 +29,7 @@ test "Esc and q quit, and the terminal is put back" {
 fn screen_after(bursts: [Str], gap: Duration = 5ms) -> Text {
   run_as_written()
   for index, burst in bursts { Stdin.after(1s + gap * index, burst) }
-  Stdin.after(2s, "\x03")
+  Stdin.after(2s + gap * (bursts.size - 1), "\x03")
   _ = main()
 
   (drawn, _) = Stdout.out.cut_bytes(leave_full_screen)
@@ -114,6 +114,12 @@ test "nor Ctrl-C" {
   Stdin.after(1500ms, "\x03")
   Stdin.after(3s, "\x1bq")
   expect main() == 130
+}
+
+test "a paste doesn't time out, and even Ctrl-C is ignored until it ends" {
+  screen = screen_after(["\x1b[200~six\r", "\x03", "\x1b[201~", "four\r"], gap: each(2s, 1h))
+  expect screen.contains("This notice contains five e's and four t's.")
+  expect screen.contains("1: 5 4") and not screen.contains("2:")
 }
 
 fn has_saved_win() -> Bool {

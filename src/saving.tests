@@ -195,13 +195,34 @@ test "so is one on a full disk, one that's a folder, and one with nowhere to be"
   })
 }
 
+fn make_link(target: Path, link: Path) {
+  main_host().run_function(() => file_details.make_symlink(target, link) catch e { panic("{e}") })
+}
+
+test "a save that's named by a link is written through it, and the link stays" with scenarios {
+  on_a_machine(() => {
+    first = start_game(fresh_sign, "--save real")
+    press(first, "=", "1: 5 5")
+    quit(first)
+
+    make_link("real", "link")
+    second = start_game("1: 5 5", "--save link")
+    press(second, "=", "2: 4 5")
+    quit(second)
+    expect main_host().run_function(() => file_details.link_target("link") catch e { panic("{e}") })
+      == "real"
+
+    shown = screen(start_game("This notice contains four e's and five t's.", "--save real"))
+    expect shown.contains("2: 4 5") and not shown.contains("3:")
+  })
+}
+
 test "a save that's in use is refused by any name, and the first game plays on" with scenarios {
   on_a_machine(() => {
     first = start_game(fresh_sign)
     press(first, "=", "1: 5 5")
     expect_refusal("in use")
-    main_host()
-      .run_function(() => file_details.make_symlink(usual_save, "link") catch e { panic("{e}") })
+    make_link(usual_save, "link")
     expect_refusal("in use", "link", "--save link")
 
     third = start_game(fresh_sign, "--save {usual_save}2")
@@ -378,6 +399,25 @@ test "nor does a game write over a backup that's restored while it runs" with sc
     quit(game)
     expect game.stderr().lines().size == 1 and game.stderr().contains("progress wasn't saved")
     expect saved_bytes() == saved_bytes("backup")
+  })
+}
+
+test "a save that's emptied during play stays empty, until it's deleted" with scenarios {
+  on_a_machine(() => {
+    game = start_game(fresh_sign, "--save s")
+    press(game, "=", "1: 5 5")
+    wait(1s)
+    write_file("s", "")
+    press(game, "=", "Not saved")
+    expect saved_bytes("s").is_empty()
+
+    remove("s")
+    press(game, "=", "3: 4 4")
+    expect not screen(game).contains("Not saved")
+    quit(game)
+
+    shown = screen(start_game("This notice contains four e's and four t's.", "--save s"))
+    expect shown.contains("3: 4 4") and not shown.contains("4:")
   })
 }
 

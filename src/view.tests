@@ -9,6 +9,9 @@ import ./winning { win_with }
 
 const up = "\x1b[A"
 const down = "\x1b[B"
+const right = "\x1b[C"
+const left = "\x1b[D"
+const shift_tab = "\x1b[Z"
 const escape = "\x1b"
 
 type Player { app: App, session: ui.Session }
@@ -63,6 +66,43 @@ test "what isn't a number word leaves the sign alone" {
 
 test "the arrows choose a blank, and wrap around" {
   expect screen_after(each(up, down, "\t") + "one\r").contains("one e and three t's")
+}
+
+test "Shift-Tab and Left choose the previous number, and Right the next" {
+  var player = Player()
+  expect player.press("]]]").contains("› f's")
+  expect player.press(shift_tab).contains("› s's")
+  expect player.press(left).contains("› n's")
+  expect player.press(right).contains("› s's")
+
+  screen = player.press("one\r")
+  expect signs_on(screen) == ["Today's alphabet soup is served with nine f's, six n's and one s."]
+  for index, row in ["› f's 9 1 ✗", "n's 6 5 ✗", "s's 1 8 ✗"] {
+    expect table_lines(screen)[1 + index].starts_with(row)
+  }
+}
+
+test "a digit that names no padding word keeps a half-typed word" {
+  var player = Player()
+  expect player.press("fi7").contains("There's no padding word 7. Spell numbers out.")
+  expect signs_on(player.press("\r")) == ["This notice contains five e's and five t's."]
+}
+
+test "padding a sign drops a half-typed word" {
+  var player = Player()
+  screen = player.press("fi3")
+  expect player.press("\r") == screen and player.app.game().earlier.size == 1
+  expect signs_on(screen) == ["This old notice contains five e's and three t's."]
+}
+
+test "a loop's advice depends on whether the puzzle has padding" {
+  (keys, way_out) = each(
+    ("]]ten\r{up}six\r", "To break out, try a number that isn't the count."),
+    ("33", "Press a padding word's digit to break out."),
+  )
+
+  screen = screen_after(keys)
+  expect screen.contains("A loop! This is the same as the start.") and screen.contains(way_out)
 }
 
 test "honest corrections go around in a circle" {
@@ -389,6 +429,12 @@ test "a small window says what size it needs" {
   expect player.press("").contains("80×24")
 }
 
+test "the line of keys gives way to the size that's needed, just below 80 by 24" {
+  var small = Player(each((79, 24), (80, 23)))
+  expect small.press("").lines().last()?.trim() == "Best at 80×24 or more. Esc quits."
+  expect screen_after("").lines()[23].trim().ends_with("Esc quit")
+}
+
 // Gives each command to both the program and the model, and holds the screen to the model.
 type Referee { player: Player, model: Model }
 
@@ -563,8 +609,8 @@ fn check_padding(screen: Str, expected: Model) {
 // What's inside the side pane's border, a line at a time.
 fn pane_lines(screen: Str) -> List<Text> {
   lines = screen.lines().map(line => line.char_list())
-  left = lines[1].find_last_where(char => char == '╭') else panic("there's no side pane")
-  lines[2..lines.size - 2].map(line => line[left + 1..line.size - 1].map(char => "{char}").join(""))
+  edge = lines[1].find_last_where(char => char == '╭') else panic("there's no side pane")
+  lines[2..lines.size - 2].map(line => line[edge + 1..line.size - 1].map(char => "{char}").join(""))
 }
 
 fn listed_padding(expected: Model, attempt: Int) -> Text {
