@@ -185,7 +185,7 @@ src/hints.stet leads to one. src/app.stet has the interface's state, and src/vie
 layout. src/keyboard.stet tells a stray Esc from the codes in src/escape_codes.stet.
 src/progress.stet has the save's format, src/save_file.stet opens and writes it, and
 src/autosave.stet decides when. src/save_first.stet keeps the terminal from getting in its way.
-src/proofs/ has lemmas, and src/model.tests is the model that the screen is tested against.
+src/proofs/ has lemmas, and src/test_helpers/ the model that the screen is tested against.
 
 A save holds the puzzles by their places in the catalog, and is checked against them. So a change
 that adds, reorders or rewords puzzles has to convert the old saves, or they'll be refused.

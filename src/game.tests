@@ -1,5 +1,5 @@
 import ./puzzle { Design, issue }
-import ./samples { notice, pair }
+import ./test_helpers/samples { notice, pair }
 import ./wording { Wording }
 
 fn game_of(text: Wording, first_numbers: [Number]) -> Game {

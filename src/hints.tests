@@ -2,7 +2,7 @@ import ./book { Book }
 import ./catalog
 import ./game { SavedGame }
 import ./puzzle { Design }
-import ./samples { notice, pair }
+import ./test_helpers/samples { notice, pair }
 
 fn play(edit game: Game, step: Step) {
   match step {

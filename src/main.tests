@@ -3,7 +3,7 @@ import sockets { FakeSignals }
 import system { FakeDisk, FakeEnv, FakeLog, FakeStdin, FakeStdout, Stdout }
 import unix { FakeTerminal, InputMode, Terminal }
 import extra/tui
-import ./english
+import ./test_helpers/english
 
 with Env = FakeEnv { vars: Map.of_pairs([("HOME", "/home/me")]) },
   Fs, Disk, FileInfo, FileControl = FakeDisk.new(),

@@ -1,4 +1,4 @@
-import ./english
+import ./test_helpers/english
 
 test "numbers are spelled in English" {
   expect word(0) == "zero" and word(12) == "twelve" and word(19) == "nineteen"

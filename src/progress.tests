@@ -1,6 +1,6 @@
 import ./book { Book }
 import ./numbers { Number }
-import ./winning { win_with }
+import ./test_helpers/winning { win_with }
 import ./wording { Version }
 
 fn notice(numbers: [Number], padding_keys: [Int] = []) -> Version {

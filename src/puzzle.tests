@@ -1,4 +1,4 @@
-import ./samples { notice, pair }
+import ./test_helpers/samples { notice, pair }
 
 fn issued(text: Wording, first_numbers: [Number]) -> Puzzle? {
   issue(Design { title: "", advice: "", wording: text, first_numbers })

@@ -1,5 +1,5 @@
 import ./catalog
-import ./samples { notice, pair }
+import ./test_helpers/samples { notice, pair }
 
 type LetterChoice = Int where 0 <= it < 10
 

@@ -1,11 +1,11 @@
 // A Session runs the view with no terminal.
 import ./catalog
-import ./english
-import ./model { Command, Model }
+import ./test_helpers/english
+import ./test_helpers/model { Command, Model }
 import ./numbers
 import ./progress
 import ./solver
-import ./winning { win_with }
+import ./test_helpers/winning { win_with }
 
 const up = "\x1b[A"
 const down = "\x1b[B"

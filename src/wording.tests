@@ -1,4 +1,4 @@
-import ./samples { notice, pair }
+import ./test_helpers/samples { notice, pair }
 
 test "a sign is written with its padding, and one letter has no plural" {
   version = Version { numbers: [21, 1], padding: [0, none, 0] }

@@ -1,5 +1,5 @@
 // Small wordings that several modules' tests share.
-import ./wording { Blank, Sign, Wording }
+import ../wording { Blank, Sign, Wording }
 
 // This has no true version without padding.
 pub fn notice() -> Wording {

@@ -1,8 +1,8 @@
 // A slow, plain model of the whole game, written from SPEC.md, NOTES.md and README.md. It takes the
 // puzzles' designs from the catalog, and calls none of the code that it checks.
-import ./catalog
+import ../catalog
 import ./english
-import ./wording { Wording }
+import ../wording { Wording }
 
 // What the player can do. A `write` is a whole word and then Enter, and `come_back` is quitting and
 // starting again.

@@ -1,7 +1,7 @@
 // Wins with a chosen version, for tests that need many wins.
-import ./app { App }
-import ./numbers
-import ./wording { Version }
+import ../app { App }
+import ../numbers
+import ../wording { Version }
 
 pub fn win_with(edit app: App, version: Version) {
   app.restart()
