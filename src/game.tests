@@ -1,12 +1,5 @@
-import ./puzzle { Design, issue }
-import ./test_helpers/samples { notice, pair }
+import ./test_helpers/samples { game_of, notice, pair }
 import ./wording { Wording }
-
-fn game_of(text: Wording, first_numbers: [Number]) -> Game {
-  Game(
-    issue(Design { title: "", advice: "", wording: text, first_numbers }) else panic("not issued")
-  )
-}
 
 test "a loop is found when an earlier version returns, and not before" {
   var game = game_of(notice(), [5, 3])

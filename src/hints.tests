@@ -1,8 +1,7 @@
 import ./book { Book }
 import ./catalog
 import ./game { SavedGame }
-import ./puzzle { Design }
-import ./test_helpers/samples { notice, pair }
+import ./test_helpers/samples { LikelyNumber, game_of, notice, pair }
 
 fn play(edit game: Game, step: Step) {
   match step {
@@ -66,8 +65,7 @@ fn one_attempt_on(game: Game) -> List<Game> {
 
 // This plays the game's own moves, and knows nothing of the solver or of distances.
 test "from every position on small signs, no attempt wins sooner than the hint's" {
-  design = Design { title: "", advice: "", wording: each(notice(), pair()), first_numbers: [9, 9] }
-  var games: List<Game> = [Game(puzzle.issue(design) else panic("not issued"))]
+  var games: List<Game> = [game_of(each(notice(), pair()), [9, 9])]
   var hints_needed = Map.of(games, game => (game.current, follow_hints(game)))
   while games.pop() is some(game) {
     for next in one_attempt_on(game) {
@@ -87,9 +85,6 @@ test "padding that can work is kept, though it isn't the issued solution's" {
   expect game.current.padding != game.puzzle.solution.padding
   expect next_hint(game)?.step is some(:write(_, _))
 }
-
-// Most true versions have numbers like these, so some of the player's work is worth keeping.
-type LikelyNumber = Int where 1 <= it <= 12
 
 data Position { level: u8, toggles: [(u8, u8); 3], written: [LikelyNumber; 6] }
 
@@ -199,8 +194,7 @@ fn fewest_attempts(junctions: Map<Version, Junction>, goals: [Version]) -> Map<V
 test "from every position on small signs, with any book, a hint is one attempt nearer to a win" {
   set_time_limit(120s)
   text = each(pair(), catalog.designs[0].wording, catalog.designs[2].wording)
-  design = Design { title: "", advice: "", wording: text, first_numbers: [8, 8] }
-  junctions = explore(Game(puzzle.issue(design) else panic("not issued")))
+  junctions = explore(game_of(text, [8, 8]))
   versions = solver.true_versions(text)
   fewest = fewest_attempts(junctions, versions)
 

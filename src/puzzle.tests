@@ -1,8 +1,4 @@
-import ./test_helpers/samples { notice, pair }
-
-fn issued(text: Wording, first_numbers: [Number]) -> Puzzle? {
-  issue(Design { title: "", advice: "", wording: text, first_numbers })
-}
+import ./test_helpers/samples { issued, notice, pair }
 
 test "a puzzle starts without padding, and comes with a true version" {
   made = issued(notice(), [5, 3]) else panic("it wasn't issued")

@@ -5,6 +5,7 @@ import ./test_helpers/model { Command, Model }
 import ./numbers
 import ./progress
 import ./solver
+import ./test_helpers/samples { LikelyNumber }
 import ./test_helpers/winning { win_with }
 
 const up = "\x1b[A"
@@ -355,9 +356,6 @@ test "hints add padding if that's shorter than keeping it as it is" {
     "My rival over there has four e's and four t's.",
   ]
 }
-
-// Most true versions have numbers like these, so some of the player's work is worth keeping.
-type LikelyNumber = Int where 1 <= it <= 12
 
 test "the hints on the screen win in the fewest attempts, from anywhere in any puzzle" (
   level: u8,

@@ -1,5 +1,11 @@
-// Small wordings that several modules' tests share.
+// Small wordings that several modules' tests share, and the puzzles and games that they make.
+import ../game { Game }
+import ../numbers { Number }
+import ../puzzle { Design, Puzzle, issue }
 import ../wording { Blank, Sign, Wording }
+
+// Most true versions have numbers like these, so some of the player's work is worth keeping.
+pub type LikelyNumber = Int where 1 <= it <= 12
 
 // This has no true version without padding.
 pub fn notice() -> Wording {
@@ -22,4 +28,12 @@ pub fn pair() -> Wording {
     padding_words: ["only", "even"],
     max_padding: 2,
   }
+}
+
+pub fn issued(text: Wording, first_numbers: [Number]) -> Puzzle? {
+  issue(Design { title: "", advice: "", wording: text, first_numbers })
+}
+
+pub fn game_of(text: Wording, first_numbers: [Number]) -> Game {
+  Game(issued(text, first_numbers) else panic("it wasn't issued"))
 }
