@@ -2,8 +2,8 @@
 import sockets { FakeSignals }
 import system { FakeDisk, FakeEnv, FakeLog, FakeStdin, FakeStdout, Stdout }
 import unix { FakeTerminal, InputMode, Terminal }
-import extra/tui
 import ./test_helpers/english
+import ./test_helpers/screens { drawn_by, leave_full_screen }
 
 with Env = FakeEnv { vars: Map.of_pairs([("HOME", "/home/me")]) },
   Fs, Disk, FileInfo, FileControl = FakeDisk.new(),
@@ -12,8 +12,6 @@ with Env = FakeEnv { vars: Map.of_pairs([("HOME", "/home/me")]) },
   Stdin = FakeStdin { input: [], stays_open: true },
   Stdout, Console = FakeStdout.new(),
   Terminal = FakeTerminal.new()
-
-const leave_full_screen = "\x1b[?1049l"
 
 test "Esc and q quit, and the terminal is put back" {
   // If a key were lost, the program would rightly keep running.
@@ -31,11 +29,8 @@ fn screen_after(bursts: [Str], gap: Duration = 5ms) -> Text {
   for index, burst in bursts { Stdin.after(1s + gap * index, burst) }
   Stdin.after(2s + gap * (bursts.size - 1), "\x03")
   _ = main()
-
-  (drawn, _) = Stdout.out.cut_bytes(leave_full_screen)
-  var pane = tui.Pane.new(80, 24, 0)
-  _ = pane.push(drawn)
-  pane.frame(0).text()
+  (while_playing, _) = Stdout.out.cut_bytes(leave_full_screen)
+  drawn_by(while_playing)
 }
 
 // A Session is told how to read Esc, so only a test of main can show how the program reads it.

@@ -2,27 +2,22 @@
 import file_details
 import io
 import unix
-import extra/tui
 import server/scenarios {
   HostProcess, main_host, power_loss, read_file_bytes, run_command, set_disk_fault, start_command,
   wait, wait_for, write_file,
 }
 import ./main
+import ./test_helpers/keys { down, restart }
+import ./test_helpers/screens { drawn_by, leave_full_screen }
 
 const usual_save = "/home/me/.local/state/sentence/progress"
-const restart = "\x12"
-const down = "\x1b[B"
-const leave_full_screen = "\x1b[?1049l"
+const fresh_sign = "This notice contains five e's and three t's."
 
 fn on_a_machine(variables: [Str] = ["HOME=/home/me"], scene: fn()) {
   scenarios.run(main.main, autostart: false, settings: variables, scene)
 }
 
-fn screen(game: HostProcess) -> Text {
-  var pane = tui.Pane.new(80, 24, 0)
-  _ = pane.push(game.terminal_output().bytes)
-  pane.frame(0).text()
-}
+fn screen(game: HostProcess) -> Text { drawn_by(game.terminal_output()) }
 
 // Types the keys, and waits for the screen to show the text.
 fn press(game: HostProcess, keys: Str, expected: Str) {
@@ -49,8 +44,6 @@ fn expect_refusal(reason: Str, path: Str = usual_save, arguments: Str = "") {
   expect [path, reason, "--no-save"].all(part => ended.stderr.contains(part))
   expect read_file_bytes(path) == before
 }
-
-const fresh_sign = "This notice contains five e's and three t's."
 
 test "attempts and loops outlast quitting and Ctrl-C" with scenarios {
   on_a_machine(() => {

@@ -6,14 +6,11 @@ import ./numbers
 import ./progress
 import ./solver
 import ./test_helpers/samples { LikelyNumber }
+import ./test_helpers/keys { down, escape, keys_except, left, restart, right, shift_tab, up }
+import ./test_helpers/screens {
+  book_lines, pane_lines, signs_on, single_spaced, styled, table_lines, unwrapped,
+}
 import ./test_helpers/winning { win_with }
-
-const up = "\x1b[A"
-const down = "\x1b[B"
-const right = "\x1b[C"
-const left = "\x1b[D"
-const shift_tab = "\x1b[Z"
-const escape = "\x1b"
 
 type Player { app: App, session: ui.Session }
 
@@ -393,19 +390,6 @@ test "the same signs get the same hint, whatever was tried, selected or typed be
   expect (player.app.notice, player.app.selected) == first and player.app.typed.is_empty()
 }
 
-// Reads the signs off the screen, as a player does.
-fn signs_on(screen: Str) -> List<Text> {
-  var signs = List<Text>(), lines = List<Text>()
-  for line in screen.lines() {
-    if line.strip_prefix(" │") is some(rest) { lines.push(rest.cut_text("│").0.trim()) }
-    if line.starts_with(" ╰") {
-      signs.push(replace(edit lines, []).join(" ").trim().replace("- ", "-"))
-    }
-  }
-
-  signs
-}
-
 test "the longest signs fit in 80 by 24, with their counts and a loop's message" {
   var player = Player()
   _ = player.press("]".repeat(each(0..catalog.designs.size)))
@@ -519,20 +503,6 @@ fn check_prompt(frame: tui.Frame, expected: Model) {
   expect line == "› {completed else shown}" and column == 3 + shown.size
 }
 
-// The characters on the signs that have such a style.
-fn styled(frame: tui.Frame, has_style: fn(Style) -> Bool) -> Text {
-  lines = frame.text().lines()
-  var found = ""
-  for row, runs in frame.runs() {
-    if not lines[row].starts_with(" │") { continue }
-    for run in runs {
-      if has_style(run.style) { found += run.text }
-    }
-  }
-
-  found
-}
-
 fn check_marks(frame: tui.Frame, expected: Model) {
   (says, has) = (expected.state().numbers, expected.counts())
   blanks = expected.wording().blanks
@@ -558,14 +528,6 @@ fn check_marks(frame: tui.Frame, expected: Model) {
   }
 
   expect styled(frame, style => style.color == :red) == wrong_words
-}
-
-fn single_spaced(text: Str) -> Text { text.words().list().join(" ") }
-
-// The lines from the tables' heading on, as far as the side pane.
-fn table_lines(screen: Str) -> List<Text> {
-  (_, some(tables)) = screen.cut_text("says has") else panic("there are no tables")
-  tables.lines().map(line => single_spaced(line.cut_text("│").0))
 }
 
 fn check_counts(screen: Str, expected: Model) {
@@ -602,13 +564,6 @@ fn check_padding(screen: Str, expected: Model) {
 
     expect lines[1 + index].ends_with(row + if added.is_empty() { word } else { "{word} +{added}" })
   }
-}
-
-// What's inside the side pane's border, a line at a time.
-fn pane_lines(screen: Str) -> List<Text> {
-  lines = screen.lines().map(line => line.char_list())
-  edge = lines[1].find_last_where(char => char == '╭') else panic("there's no side pane")
-  lines[2..lines.size - 2].map(line => line[edge + 1..line.size - 1].map(char => "{char}").join(""))
 }
 
 fn listed_padding(expected: Model, attempt: Int) -> Text {
@@ -697,14 +652,6 @@ fn check_win(screen: Str, expected: Model) {
     expect not screen.contains(" found.")
   }
 }
-
-// The lines inside the book's border, without its scroll bar.
-fn book_lines(screen: Str) -> List<Text> {
-  inside = screen.lines().filter_map(line => line.strip_prefix(" │"))
-  inside.map(line => single_spaced(line.cut_text("│").0.replace("┃", "")))
-}
-
-fn unwrapped(lines: [Text]) -> Text { single_spaced(lines.join(" ")).replace("- ", "-") }
 
 fn check_book(screen: Str, expected: Model) {
   expect screen.lines()[1].contains(catalog.designs[expected.level].title)
@@ -926,14 +873,6 @@ test "no number word quits or is changed by a stray Esc" {
   }
 }
 
-// Leaves out Ctrl-C too.
-fn keys_except(left_out: [Str]) -> List<Text> {
-  sequences = ["[A", "[B", "[C", "[D", "[Z", "[5~", "[6~", "[H", "[3~", "OP"]
-  ascii = List.filled_by(128, byte => "{Char(u8(byte))}")
-  keys = sequences.map(sequence => escape + sequence) + ["é"] + ascii
-  keys.filter(key => key != "\x03" and not left_out.has(key))
-}
-
 test "any key but q and Esc closes the offer, and does what it would have done" {
   // A fresh sign, one that's showing a hint, one that's won, and a pair of signs.
   before = each("", "=?", "five\rfour\r1", "]]]]]]1")
@@ -1049,8 +988,6 @@ test "a word of any length can be seen as it's typed and erased" {
   referee.play(:enter)
   expect referee.model.state().numbers == [5, 7]
 }
-
-const restart = "\x12"
 
 test "a win says whether its version is new, and the dot outlasts a restart" {
   var player = Player()
