@@ -3,6 +3,7 @@ import sockets { FakeSignals }
 import system { FakeDisk, FakeEnv, FakeLog, FakeStdin, FakeStdout, Stdout }
 import unix { FakeTerminal, InputMode, Terminal }
 import ./test_helpers/english
+import ./test_helpers/player { view_after }
 import ./test_helpers/screens { drawn_by, leave_full_screen }
 
 with Env = FakeEnv { vars: Map.of_pairs([("HOME", "/home/me")]) },
@@ -24,6 +25,7 @@ test "Esc and q quit, and the terminal is put back" {
 }
 
 // Sends each burst of bytes `gap` after the last, and returns what main then has on the screen.
+// Unlike a Player's keys, these go through `Keyboard`, so they show how the program reads Esc.
 fn screen_after(bursts: [Str], gap: Duration = 5ms) -> Text {
   run_as_written()
   for index, burst in bursts { Stdin.after(1s + gap * index, burst) }
@@ -33,7 +35,6 @@ fn screen_after(bursts: [Str], gap: Duration = 5ms) -> Text {
   drawn_by(while_playing)
 }
 
-// A Session is told how to read Esc, so only a test of main can show how the program reads it.
 test "Esc and a letter that arrives with it are two keys" {
   expect screen_after(["tw\x1bsix\r"]).contains("This notice contains five e's and six t's.")
 }
@@ -85,10 +86,7 @@ test "Ctrl-H erases a letter, as Backspace does" {
 
 test "a bracket that arrives with a stray Esc changes puzzle" {
   bracket = each("[", "]")
-  var app = App(), session = ui.Session.new((80, 24))
-  session.send_keys(bracket)
-  plain = session.render((edit provider) => with ui.View = edit provider { view.show(edit app) })
-  expect screen_after(["\x1b{bracket}"]) == plain.text()
+  expect screen_after(["\x1b{bracket}"]) == view_after(bracket)
 }
 
 test "a stray Esc and a bracket swallow no key, at once or later" {

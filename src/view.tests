@@ -1,51 +1,25 @@
-// A Session runs the view with no terminal.
 import ./catalog
 import ./test_helpers/english
 import ./test_helpers/model { Command, Model }
 import ./numbers
-import ./progress
 import ./solver
 import ./test_helpers/samples { LikelyNumber }
 import ./test_helpers/keys { down, escape, keys_except, left, restart, right, shift_tab, up }
 import ./test_helpers/screens {
   book_lines, pane_lines, signs_on, single_spaced, styled, table_lines, unwrapped,
 }
+import ./test_helpers/player { Player, view_after }
 import ./test_helpers/winning { win_with }
 
-type Player { app: App, session: ui.Session }
-
-fn Player.new(size: (Int, Int) = (80, 24)) -> Player {
-  Player { app: App(), session: ui.Session.new(size) }
-}
-
-// Returns the text on the screen after these keys.
-fn Player.press(edit self, keys: Str) -> Text { @frame_after(keys).text() }
-
-fn Player.frame_after(edit self, keys: Str) -> tui.Frame {
-  @session.send_keys(keys, uses_alt: false)
-  @session.render((edit provider) => with ui.View = edit provider { show(edit @app) })
-}
-
-// Starts a new run from this one's save.
-fn Player.come_back(edit self) {
-  @app = progress.decode(progress.encode(@app))
-  @session = ui.Session.new((80, 24))
-}
-
-fn screen_after(keys: Str) -> Text {
-  var player = Player()
-  player.press(keys)
-}
-
 test "the first screen shows a false sign and its counts" {
-  screen = screen_after("")
+  screen = view_after("")
   expect screen.contains("This notice contains five e's and three t's.")
   expect screen.contains("e's          5   5 ✓") and screen.contains("t's          3   5 ✗")
 }
 
 test "a word isn't on the sign until Enter, and then its own letters count" {
-  expect screen_after("fi").contains("three t's") and screen_after("fi").contains("› five")
-  screen = screen_after("fi\r")
+  expect view_after("fi").contains("three t's") and view_after("fi").contains("› five")
+  screen = view_after("fi\r")
   expect screen.contains("five e's and five t's")
   expect screen.contains("› e's          5   4 ✗") and screen.contains("t's          5   4 ✗")
 }
@@ -54,16 +28,16 @@ test "a word may be typed with capitals, spaces and corrections" {
   var player = Player()
   _ = player.press(each("Twenty One\r", " twenty-one \r", "twex\x7fnty  o\r"))
   expect player.app.game().current.numbers == [5, 21]
-  expect screen_after("twenty \r").contains("twenty t's")
+  expect view_after("twenty \r").contains("twenty t's")
 }
 
 test "what isn't a number word leaves the sign alone" {
-  screen = screen_after(each("fourty\r", "one hundred\r", "q\r"))
+  screen = view_after(each("fourty\r", "one hundred\r", "q\r"))
   expect screen.contains("three t's") and screen.contains("isn't a number word")
 }
 
 test "the arrows choose a blank, and wrap around" {
-  expect screen_after(each(up, down, "\t") + "one\r").contains("one e and three t's")
+  expect view_after(each(up, down, "\t") + "one\r").contains("one e and three t's")
 }
 
 test "Shift-Tab and Left choose the previous number, and Right the next" {
@@ -99,7 +73,7 @@ test "a loop's advice depends on whether the puzzle has padding" {
     ("33", "Press a padding word's digit to break out."),
   )
 
-  screen = screen_after(keys)
+  screen = view_after(keys)
   expect screen.contains("A loop! This is the same as the start.") and screen.contains(way_out)
 }
 
@@ -113,28 +87,28 @@ test "honest corrections go around in a circle" {
   expect not player.press("3").contains("A loop!")
 }
 
-test "= makes the same corrections" { expect screen_after("=======").contains("as attempt 1.") }
+test "= makes the same corrections" { expect view_after("=======").contains("as attempt 1.") }
 
 test "padding breaks out, and a true sign wins" {
-  screen = screen_after("five\rfour\r1")
+  screen = view_after("five\rfour\r1")
   expect screen.contains("This honest notice contains four e's")
   expect screen.contains("Every word is true, after 3 attempts!")
 }
 
 test "a move that's refused says why" {
-  expect screen_after("three\r").contains("already says that")
-  expect screen_after("234").contains("no room for more padding")
-  expect screen_after("7").contains("no padding word 7")
+  expect view_after("three\r").contains("already says that")
+  expect view_after("234").contains("no room for more padding")
+  expect view_after("7").contains("no padding word 7")
 }
 
 test "a player who has won with no room left isn't told to drop a word" {
-  screen = screen_after("five\rfour\r31" + "2")
+  screen = view_after("five\rfour\r31" + "2")
   expect screen.contains("2 of 2 used") and screen.contains("Every word is true")
   expect screen.contains("It's true already")
 }
 
 test "nor is a player who has won told to spell a number out" {
-  screen = screen_after("five\rfour\r1" + "7")
+  screen = view_after("five\rfour\r1" + "7")
   expect screen.contains("Every word is true") and screen.contains("It's true already")
 }
 
@@ -151,13 +125,13 @@ test "Esc drops a word, and then asks before quitting" {
 
 test "a second Esc closes the offer and does nothing else" {
   var player = Player()
-  expect player.press(escape + escape) == screen_after("")
+  expect player.press(escape + escape) == view_after("")
   screen = player.press("q")
   expect screen.contains("› q") and not screen.contains("Quit?") and not player.session.has_quit()
 }
 
 test "a digit after a stray Esc pads the sign" {
-  screen = screen_after(escape + "5")
+  screen = view_after(escape + "5")
   expect signs_on(screen) == ["This green notice contains five e's and three t's."]
   expect screen.contains("1: 5 3 +5") and not screen.contains("Quit?")
 }
@@ -178,26 +152,6 @@ test "a number word after a stray Esc goes on the sign" {
   expect signs_on(screen) == ["This notice contains five e's and {phrase}."]
 }
 
-fn Player.write(edit self, blank: Size, number: numbers.Number) {
-  while @app.selected != blank { _ = @press(down) }
-  _ = @press("{numbers.word(number)}\r")
-}
-
-// Types in the issued solution, as a player would.
-fn Player.solve(edit self) {
-  puzzle = @app.game().puzzle
-  for word, place in puzzle.solution.padding {
-    sign = place else continue
-    while @app.blank().sign != sign { _ = @press(down) }
-    _ = @press("{word + 1}")
-  }
-
-  for blank, number in puzzle.solution.numbers {
-    if @app.game().is_won() { return }
-    @write(blank, number)
-  }
-}
-
 test "every puzzle can be won from the keyboard, and Enter finds one that was skipped" {
   var player = Player()
   _ = player.press("]")
@@ -213,19 +167,18 @@ test "every puzzle can be won from the keyboard, and Enter finds one that was sk
 }
 
 test "a puzzle waits as it was left, until it's restarted" {
-  expect screen_after("five\r][").contains("five t's")
-  expect screen_after("[").contains("11. The whirlpool")
-  restarted = screen_after("five\r\x12")
+  expect view_after("five\r][").contains("five t's")
+  expect view_after("[").contains("11. The whirlpool")
+  restarted = view_after("five\r\x12")
   expect restarted.contains("three t's") and not restarted.contains("A loop!")
 }
 
 test "Page Up and Page Down change puzzle too" {
-  expect screen_after("=\x1b[5~") == screen_after("=[")
-    and screen_after("=\x1b[6~") == screen_after("=]")
+  expect view_after("=\x1b[5~") == view_after("=[") and view_after("=\x1b[6~") == view_after("=]")
 }
 
 test "padding goes on the sign that's being corrected" {
-  screen = screen_after("]]]]]]1" + down + down + "2")
+  screen = view_after("]]]]]]1" + down + down + "2")
   expect screen.contains("The smug sign") and screen.contains("My tiresome rival")
 }
 
@@ -249,8 +202,7 @@ test "an eddy turns, and nothing else keeps a timer running" {
 }
 
 test "copying the counts leads into an eddy in every puzzle" {
-  var player = Player()
-  _ = player.press("]".repeat(each(0..catalog.designs.size)))
+  var player = Player.at(each(0..catalog.designs.size))
   while player.app.game().loop_start() is none {
     expect not player.app.game().is_won()
     player.app.copy_count()
@@ -264,55 +216,23 @@ test "a screen of any size can be drawn" (columns: u8, rows: u8) {
   for keys in ["", "=======", "=1", "[[[1twen"] { _ = player.press(keys) }
 }
 
-// Returns what each hint said on the screen.
-fn Player.read_and_follow_hints(edit self) -> List<Text> {
-  var said = List<Text>()
-  for _ in 0..12 {
-    (_, some(hint)) = @press("?").cut_text("Hint: ") else break
-    said.push(hint.cut_text("│").0.trim())
-    [verb, what, ..] = hint.words().list() else panic("the hint is too short")
-    _ = @press(if verb == "write" { "{what.trim_chars("\"")}\r" } else { what })
-  }
-
-  said
-}
-
-fn Player.follow_hints(edit self) { _ = @read_and_follow_hints() }
-
 test "doing what each hint says on the screen wins" {
-  var player = Player()
-  _ = player.press("]".repeat(each(0..catalog.designs.size)) + "3" + up + "4")
+  var player = Player.at(each(0..catalog.designs.size))
+  _ = player.press("3" + up + "4")
   player.follow_hints()
   expect player.app.game().is_won()
 }
 
 test "hints win with any padding word on any sign" {
-  var player = Player()
-  _ = player.press("]".repeat(each(0..catalog.designs.size)))
+  var player = Player.at(each(0..catalog.designs.size))
   sign = each(0..player.app.game().puzzle.wording.signs.size)
-  while player.app.blank().sign != sign { _ = player.press(down) }
+  player.select_sign(sign)
   key = "{each(1..=6)}"
 
   // From another sign, the key would move the word and not drop it.
   if player.press("{key}?").contains("to drop") { expect player.app.blank().sign == sign }
   player.follow_hints()
   expect player.app.game().is_won()
-}
-
-// A fresh game with these padding words, each given with its sign, and then these numbers.
-fn player_at(level: Int, padding: [(Int, Int)], written: [numbers.Number]) -> Player {
-  var player = Player()
-  _ = player.press("]".repeat(level))
-  for (key, sign) in padding {
-    while player.app.blank().sign != sign { _ = player.press(down) }
-    _ = player.press("{key}")
-  }
-
-  for blank, number in written {
-    if not player.app.game().is_won() { player.write(blank, number) }
-  }
-
-  player
 }
 
 test "a hint writes the one number that wins" {
@@ -323,7 +243,7 @@ test "a hint writes the one number that wins" {
 }
 
 test "a hint moves a word to another sign in one attempt" {
-  var player = player_at(6, [(5, 0), (6, 1)], [7, 3, 10, 3])
+  var player = Player.at(6, [(5, 0), (6, 1)], [7, 3, 10, 3])
   screen = player.press("?")
   expect signs_on(screen) == [
     "The green sign across the road has seven e's and three h's.",
@@ -334,7 +254,7 @@ test "a hint moves a word to another sign in one attempt" {
 }
 
 test "hints make room before they add a word" {
-  var player = player_at(0, [(3, 0), (6, 0)], [7, 4])
+  var player = Player.at(0, [(3, 0), (6, 0)], [7, 4])
   expect signs_on(player.press("")) == ["This old wooden notice contains seven e's and four t's."]
   expect player.press("?").contains(`Hint: press 3 to drop "old".`)
   expect player.press("3?").contains(`Hint: press 5 to add "green".`)
@@ -344,7 +264,7 @@ test "hints make room before they add a word" {
 }
 
 test "hints add padding if that's shorter than keeping it as it is" {
-  var player = player_at(6, [(4, 0)], [4, 2, 3, 4])
+  var player = Player.at(6, [(4, 0)], [4, 2, 3, 4])
   attempts = player.app.game().earlier.size
   player.follow_hints()
   expect player.app.game().is_won() and player.app.game().earlier.size == attempts + 2
@@ -360,7 +280,7 @@ test "the hints on the screen win in the fewest attempts, from anywhere in any p
   written: [LikelyNumber; 6],
 ) {
   text = catalog.designs[level % catalog.designs.size].wording
-  var player = player_at(
+  var player = Player.at(
     level % catalog.designs.size,
     words.map(((word, sign)) => (word + 1, sign % text.signs.size)),
     written[..text.blanks.size].map(number => numbers.Number(number)),
@@ -382,8 +302,8 @@ test "the hints on the screen win in the fewest attempts, from anywhere in any p
 }
 
 test "the same signs get the same hint, whatever was tried, selected or typed before" {
-  var player = Player()
-  _ = player.press("]".repeat(each(0..catalog.designs.size)) + "?")
+  var player = Player.at(each(0..catalog.designs.size))
+  _ = player.press("?")
   first = (player.app.notice, player.app.selected)
   for number in [50, player.app.game().current.numbers[0]] { player.write(0, number) }
   _ = player.press(down + "tw?")
@@ -391,8 +311,7 @@ test "the same signs get the same hint, whatever was tried, selected or typed be
 }
 
 test "the longest signs fit in 80 by 24, with their counts and a loop's message" {
-  var player = Player()
-  _ = player.press("]".repeat(each(0..catalog.designs.size)))
+  var player = Player.at(each(0..catalog.designs.size))
   text = player.app.game().puzzle.wording
   between = each("", down + down)
   for blank in 0..text.blanks.size { player.write(blank, 77) }
@@ -414,7 +333,7 @@ test "a small window says what size it needs" {
 test "the line of keys gives way to the size that's needed, just below 80 by 24" {
   var small = Player(each((79, 24), (80, 23)))
   expect small.press("").lines().last()?.trim() == "Best at 80×24 or more. Esc quits."
-  expect screen_after("").lines()[23].trim().ends_with("Esc quit")
+  expect view_after("").lines()[23].trim().ends_with("Esc quit")
 }
 
 // Gives each command to both the program and the model, and holds the screen to the model.
@@ -853,8 +772,7 @@ test "a win outlasts every key but a restart, and can then be won again" {
 }
 
 test "no key asks a player who has won to make a move" {
-  var player = Player()
-  _ = player.press("]".repeat(each(0..catalog.designs.size)))
+  var player = Player.at(each(0..catalog.designs.size))
   player.solve()
   won = player.app
   for key in ' '..='~' {
@@ -879,8 +797,8 @@ test "any key but q and Esc closes the offer, and does what it would have done" 
   var start = Player()
   _ = start.press(before)
   for key in keys_except(["q", "Q", escape]) {
-    var plain = Player { app: start.app, session: ui.Session.new((80, 24)) }
-    var stray = Player { app: start.app, session: ui.Session.new((80, 24)) }
+    var plain = Player.of(start.app)
+    var stray = Player.of(start.app)
     expect stray.press(escape).contains("Quit?")
     expect stray.press(key) == plain.press(key) and not stray.session.has_quit()
     expect stray.app == plain.app
@@ -899,7 +817,7 @@ test "the widest attempts keep to the rules too" {
 }
 
 test "attempts that differ only in their padding are told apart in the list" {
-  screen = screen_after("[[123" + "twenty\r".repeat(3) + "3")
+  screen = view_after("[[123" + "twenty\r".repeat(3) + "3")
   expect screen.contains("That secret twin")
   expect screen.contains("+1A2A3A") and screen.contains("+1A2A3B")
 }
@@ -935,7 +853,7 @@ fn Player.make_longest_signs(edit self) {
 
   // The longest padding words go on the last sign, on the first, or on several.
   (before, between) = each(("", ""), (down, ""), ("", up + up))
-  while @app.selected != text.blanks.size - 1 { _ = @press(down) }
+  @select(text.blanks.size - 1)
   longest_first = List
     .filled_by(text.padding_words.size, word => word)
     .sorted_by(word => -text.padding_words[word].size)
@@ -945,8 +863,7 @@ fn Player.make_longest_signs(edit self) {
 
 test "nothing is cut off in a window of 80 by 24 or more" {
   set_time_limit(120s)
-  var player = Player()
-  _ = player.press("]".repeat(each(0..catalog.designs.size)))
+  var player = Player.at(each(0..catalog.designs.size))
   player.make_longest_signs()
 
   // The puzzle's advice is showing, and then a loop with its own advice, a hint or a refusal.
@@ -973,12 +890,12 @@ fn Player.check_windows(edit self) {
 }
 
 test "the words near a large count aren't cut short" {
-  screen = screen_after("[34" + "seventeen\r".repeat(3) + down)
+  screen = view_after("[34" + "seventeen\r".repeat(3) + down)
   expect screen.contains("› e's         17  21") and not screen.contains("twenty-t ")
 }
 
 test "the end of a long word is shown as it's typed" {
-  expect screen_after("a".repeat(60) + "xyz").contains("xyz")
+  expect view_after("a".repeat(60) + "xyz").contains("xyz")
 }
 
 test "a word of any length can be seen as it's typed and erased" {
@@ -1034,7 +951,7 @@ test "a full book only adds (found) to a hint, and changes no loop or win" {
 }
 
 test "the book lists each version once, oldest first" {
-  screen = screen_after("four\r5{restart}5four\r{restart}five\r1/")
+  screen = view_after("four\r5{restart}5four\r{restart}five\r1/")
   expect book_lines(screen).filter(line => not line.is_empty()) == [
     "2 of 23 found",
     "Best: 2 attempts",
@@ -1069,8 +986,8 @@ test "any other key closes the book, and does what it would have done" {
   var start = Player()
   _ = start.press(each("", "tw", "five\rfour\r1", "]]]]]]1"))
   for key in keys_except([up, down, escape, "/"]) {
-    var plain = Player { app: start.app, session: ui.Session.new((80, 24)) }
-    var reading = Player { app: start.app, session: ui.Session.new((80, 24)) }
+    var plain = Player.of(start.app)
+    var reading = Player.of(start.app)
     expect reading.press("/").contains("Best:")
     expect reading.press(key) == plain.press(key) and reading.app == plain.app
   }
@@ -1085,14 +1002,13 @@ test "neither a paste nor a resize closes the book" {
 }
 
 test "the line of keys names the book, and is all there" {
-  keys = screen_after("").lines()[23]
+  keys = view_after("").lines()[23]
   expect keys.contains("/ book") and keys.trim().ends_with("Esc quit")
 }
 
 test "every win fits in 80 by 24, and scrolling a full book shows each entry whole" {
   set_time_limit(120s)
-  var player = Player()
-  _ = player.press("]".repeat(each(0..catalog.designs.size)))
+  var player = Player.at(each(0..catalog.designs.size))
   text = player.app.game().puzzle.wording
   versions = solver.true_versions(text)
   var entries = List<Text>()
@@ -1123,8 +1039,7 @@ test "every win fits in 80 by 24, and scrolling a full book shows each entry who
 }
 
 test "the longest win isn't cut off in a window of 80 by 24 or more" {
-  var player = Player()
-  _ = player.press("]".repeat(each(0..catalog.designs.size)))
+  var player = Player.at(each(0..catalog.designs.size))
   text = player.app.game().puzzle.wording
   longest = solver.true_versions(text).max_by(version => {
     List.filled_by(text.signs.size, sign => text.sentence(version, sign).size).sorted().reversed()
@@ -1245,17 +1160,9 @@ test "the same attempt is marked (found) only when it wins with a version in the
   expect not player.press("?").contains("(found)")
 }
 
-fn player_with_full_book(level: Size) -> Player {
-  var player = Player()
-  var games = player.app.games.map(game => game.saved())
-  games[level].past_wins.entries = solver.true_versions(catalog.designs[level].wording)
-  player.app = App.resume(games, level) else panic("the book breaks a rule")
-  player
-}
-
 test "a hint with (found) is shown in full below the longest signs and a loop" {
   set_time_limit(120s)
-  var player = player_with_full_book(each(0..catalog.designs.size))
+  var player = Player.with_full_book(each(0..catalog.designs.size))
   player.make_longest_signs()
   for number in [90, 77] { player.write(0, number) }
   screen = player.press("?")
