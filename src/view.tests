@@ -1,6 +1,4 @@
 import ./catalog
-import ./test_helpers/english
-import ./test_helpers/model { Command, Model }
 import ./numbers
 import ./solver
 import ./test_helpers/samples { LikelyNumber }
@@ -9,7 +7,7 @@ import ./test_helpers/screens {
   book_lines, pane_lines, signs_on, single_spaced, table_lines, unwrapped,
 }
 import ./test_helpers/player { Player, view_after }
-import ./test_helpers/screen_checks { check_screen }
+import ./test_helpers/referee { PaddingKey, Referee, Step }
 import ./test_helpers/winning { win_with }
 
 test "the first screen shows a false sign and its counts" {
@@ -335,141 +333,6 @@ test "the line of keys gives way to the size that's needed, just below 80 by 24"
   var small = Player(each((79, 24), (80, 23)))
   expect small.press("").lines().last()?.trim() == "Best at 80×24 or more. Esc quits."
   expect view_after("").lines()[23].trim().ends_with("Esc quit")
-}
-
-// Gives each command to both the program and the model, and holds the screen to the model.
-type Referee { player: Player, model: Model }
-
-fn Referee.new(level: Int) -> Referee {
-  var referee = Referee { player: Player(), model: Model() }
-  for _ in 0..level { referee.model.apply(:next_puzzle) }
-  check_screen(referee.player.frame_after("]".repeat(level)), referee.model)
-  referee
-}
-
-fn Referee.play(edit self, command: Command) {
-  @model.apply(command)
-  if command is :come_back { @player.come_back() }
-  check_screen(@player.frame_after(keys_for(command)), @model)
-  expect not @player.session.has_quit()
-}
-
-fn keys_for(command: Command) -> Text {
-  match command {
-    :type_letters(letters) => letters
-    :erase => "\x7f"
-    :ctrl_h => "\x08"
-    :write(number) => "{english.numbers[number]}\r"
-    :enter => "\r"
-    :copy_count => "="
-    :pad(word) => "{word + 1}"
-    :up => up
-    :down => down
-    :previous_puzzle => "["
-    :next_puzzle => "]"
-    :restart => "\x12"
-    :escape => escape
-    :book => "/"
-    :come_back => ""
-  }
-}
-
-fn Referee.close_book(edit self) {
-  if @model.is_book_open { @play(:book) }
-}
-
-fn Referee.select(edit self, blank: Int) {
-  while @model.selected != blank { @play(:down) }
-}
-
-fn Referee.pad_sign(edit self, word: Int, sign: Size) {
-  while @model.wording().blanks[@model.selected].sign != sign { @play(:down) }
-  @play(:pad(word))
-}
-
-// Changes the signs to this state, unless they come true on the way.
-fn Referee.go_to(edit self, target: model.State) {
-  @close_book()
-  while not @model.typed.is_empty() { @play(:erase) }
-  for word, place in target.padding {
-    if @model.state().padding[word] is some(sign) and place != sign { @pad_sign(word, sign) }
-  }
-
-  for word, place in target.padding {
-    if place is some(sign) and @model.state().padding[word] != sign { @pad_sign(word, sign) }
-  }
-
-  for blank, number in target.numbers {
-    if @model.is_won() or @model.state().numbers[blank] == number { continue }
-    @select(blank)
-    @play(:write(number))
-  }
-}
-
-// Keeps the padding if it can work, so the win is often not the issued solution.
-fn Referee.win(edit self) {
-  versions = solver.true_versions(@model.wording())
-  solution = versions.first_where(version => version.padding == @model.state().padding)
-    else @player.app.game().puzzle.solution
-  @go_to(model.State {
-    numbers: solution.numbers.map(number => Int(number)),
-    padding: solution.padding,
-  })
-
-  expect @model.is_won()
-}
-
-fn Referee.take_hint(edit self) {
-  frame = @player.frame_after("?")
-  @model.take_hint(@player.app.selected)
-  check_screen(frame, @model)
-}
-
-type PaddingKey = Int where 0 <= it < 7
-type Presses = Int where 1 <= it <= 8
-
-type Step =
-  | write(numbers.Number)
-  | begin_word(numbers.Number)
-  | erase(has_typed: Bool, is_ctrl_h: Bool)
-  | enter
-  | copy_counts(Presses)
-  | pad(PaddingKey)
-  | up
-  | down
-  | hint
-  | go_back(attempt: u8)
-  | win
-  | restart
-  | previous_puzzle
-  | next_puzzle
-  | escape
-  | book
-  | come_back
-
-fn Referee.take_step(edit self, step: Step) {
-  match step {
-    :write(number) => @play(:write(number))
-    :begin_word(number) => @play(:type_letters(english.numbers[number].first_bytes(2)))
-    :erase(has_typed, is_ctrl_h) => {
-      if has_typed { @play(:type_letters("sixt")) }
-      @play(if is_ctrl_h { :ctrl_h } else { :erase })
-    }
-    :enter => @play(:enter)
-    :copy_counts(presses) => for _ in 0..presses { @play(:copy_count) }
-    :pad(word) => @play(:pad(word))
-    :up => @play(:up)
-    :down => @play(:down)
-    :hint => @take_hint()
-    :go_back(attempt) => @go_to(@model.histories[@model.level][attempt % (@model.attempts() + 1)])
-    :win => @win()
-    :restart => @play(:restart)
-    :previous_puzzle => @play(:previous_puzzle)
-    :next_puzzle => @play(:next_puzzle)
-    :escape => @play(:escape)
-    :book => @play(:book)
-    :come_back => @play(:come_back)
-  }
 }
 
 test "the counts, the win and the loop agree with the signs on the screen" (
