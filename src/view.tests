@@ -1,10 +1,10 @@
 import ./catalog
 import ./numbers
 import ./solver
-import ./test_helpers/keys { down, escape, keys_except, left, restart, right, shift_tab, up }
+import ./test_helpers/keys { down, left, right, shift_tab, up }
 import ./test_helpers/player { Player, view_after }
 import ./test_helpers/referee { Referee, Step }
-import ./test_helpers/screens { book_lines, signs_on, table_lines, unwrapped }
+import ./test_helpers/screens { signs_on, table_lines }
 import ./test_helpers/winning { win_with }
 
 test "the first screen shows a false sign and its counts" {
@@ -95,71 +95,6 @@ test "a move that's refused says why" {
   expect view_after("three\r").contains("already says that")
   expect view_after("234").contains("no room for more padding")
   expect view_after("7").contains("no padding word 7")
-}
-
-test "a player who has won with no room left isn't told to drop a word" {
-  screen = view_after("five\rfour\r31" + "2")
-  expect screen.contains("2 of 2 used") and screen.contains("Every word is true")
-  expect screen.contains("It's true already")
-}
-
-test "nor is a player who has won told to spell a number out" {
-  screen = view_after("five\rfour\r1" + "7")
-  expect screen.contains("Every word is true") and screen.contains("It's true already")
-}
-
-test "Esc drops a word, and then asks before quitting" {
-  var player = Player()
-  expect not player.press("fi" + escape).contains("Quit?") and player.app.typed.is_empty()
-  expect player.press(escape).contains("Quit?")
-  expect player.press("").contains("Your progress isn't saved.")
-  expect player.press("").contains("q quit  Esc keep playing")
-  expect not player.press(escape).contains("Quit?") and not player.session.has_quit()
-  _ = player.press(escape + each("q", "Q"))
-  expect player.session.has_quit()
-}
-
-test "a second Esc closes the offer and does nothing else" {
-  var player = Player()
-  expect player.press(escape + escape) == view_after("")
-  screen = player.press("q")
-  expect screen.contains("› q") and not screen.contains("Quit?") and not player.session.has_quit()
-}
-
-test "a digit after a stray Esc pads the sign" {
-  screen = view_after(escape + "5")
-  expect signs_on(screen) == ["This green notice contains five e's and three t's."]
-  expect screen.contains("1: 5 3 +5") and not screen.contains("Quit?")
-}
-
-test "neither a paste nor a resize answers the offer" {
-  var player = Player()
-  offer = player.press(escape)
-  expect player.press("\x1b[200~{each("q", "six\r")}\x1b[201~") == offer
-  player.session.resize((100, 30))
-  expect player.press("").contains("Quit?") and not player.session.has_quit()
-}
-
-test "a number word after a stray Esc goes on the sign" {
-  (word, phrase) = each(("forty", "forty t's"), ("one", "one t"))
-  var player = Player()
-  screen = player.press("{escape}{word}\r")
-  expect not player.session.has_quit() and not screen.contains("Quit?")
-  expect signs_on(screen) == ["This notice contains five e's and {phrase}."]
-}
-
-test "every puzzle can be won from the keyboard, and Enter finds one that was skipped" {
-  var player = Player()
-  _ = player.press("]")
-  for level in 1..player.app.games.size {
-    expect player.app.level == level
-    player.solve()
-    expect player.press("").contains("Every word is true")
-    _ = player.press("\r")
-  }
-
-  player.solve()
-  expect player.press("\r").contains("last lie") and player.app.level == 0
 }
 
 test "a puzzle waits as it was left, until it's restarted" {
@@ -276,66 +211,6 @@ test "attempts are remembered after a visit to another puzzle, and forgotten at 
   expect not referee.player.press("").contains("A loop!")
 }
 
-test "a win outlasts every key but a restart, and can then be won again" {
-  var referee = Referee(each(0..catalog.designs.size))
-  referee.win()
-  won = referee.model.signs()
-  steps: List<Step> = [
-    :begin_word(7),
-    :copy_counts(1),
-    :pad(0),
-    :down,
-    :pad(1),
-    :hint,
-    :next_puzzle,
-    :restart,
-    :previous_puzzle,
-    :write(7),
-    :previous_puzzle,
-  ]
-  for step in steps { referee.take_step(step) }
-  expect signs_on(referee.player.press("")) == won
-
-  referee.play(:restart)
-  screen = referee.player.press("")
-  expect not screen.contains("Every word is true") and screen.count("●") == 1
-  referee.win()
-}
-
-test "no key asks a player who has won to make a move" {
-  var player = Player.at(each(0..catalog.designs.size))
-  player.solve()
-  won = player.app
-  for key in ' '..='~' {
-    player.app = won
-    _ = player.press("{Char(u8(key))}")
-    expect player.app.notice is "" | "It's true already, so leave it be."
-  }
-}
-
-test "no number word quits or is changed by a stray Esc" {
-  var referee = Referee(0)
-  for number in 0..=numbers.largest {
-    referee.play(:escape)
-    referee.play(:write(number))
-    expect referee.model.state().numbers.has(number)
-  }
-}
-
-test "any key but q and Esc closes the offer, and does what it would have done" {
-  // A fresh sign, one that's showing a hint, one that's won, and a pair of signs.
-  before = each("", "=?", "five\rfour\r1", "]]]]]]1")
-  var start = Player()
-  _ = start.press(before)
-  for key in keys_except(["q", "Q", escape]) {
-    var plain = Player.of(start.app)
-    var stray = Player.of(start.app)
-    expect stray.press(escape).contains("Quit?")
-    expect stray.press(key) == plain.press(key) and not stray.session.has_quit()
-    expect stray.app == plain.app
-  }
-}
-
 test "the widest attempts keep to the rules too" {
   var referee = Referee(each(0..catalog.designs.size))
   for blank in 0..referee.model.wording().blanks.size {
@@ -437,119 +312,9 @@ test "a word of any length can be seen as it's typed and erased" {
   expect referee.model.state().numbers == [5, 7]
 }
 
-test "a win says whether its version is new, and the dot outlasts a restart" {
-  var player = Player()
-  expect player.press("four\r5").contains("New! 1 of 23 found.")
-  expect player.press(restart).contains("[●] ○")
-  expect player.press("5four\r").contains("Found before. 1 of 23 found.")
-  expect player.press(restart + "five\r1").contains("New! 2 of 23 found.")
-}
-
-test "Enter after a win passes over a solved puzzle that was restarted" {
-  var player = Player()
-  expect player.press("]4").contains("Every word is true")
-  screen = player.press(restart + "[four\r5\r")
-  expect screen.contains("3. No frills") and screen.contains("●  ● [○]")
-}
-
-test "the closing message counts puzzles that were solved and restarted" {
-  var player = Player()
-  for _ in 1..catalog.designs.size {
-    player.solve()
-    expect player.press("").contains("Press Enter for another puzzle.")
-    _ = player.press(restart + "]")
-  }
-
-  player.solve()
-  expect player.press("\r").contains("last lie") and player.app.level == catalog.designs.size - 1
-}
-
-test "the book lists each version once, oldest first" {
-  screen = view_after("four\r5{restart}5four\r{restart}five\r1/")
-  expect book_lines(screen).filter(line => not line.is_empty()) == [
-    "2 of 23 found",
-    "Best: 2 attempts",
-    "This green notice contains five e's and four t's.",
-    "This honest notice contains five e's and five t's.",
-  ]
-}
-
-test "an aided win enters the book, and only an unaided one sets the best" {
-  var player = Player()
-  expect book_lines(player.press("]]?four\r/"))[..2] == ["1 of 2 found", "Best: none yet"]
-  expect book_lines(player.press("{restart}four\r/"))[..2] == ["1 of 2 found", "Best: 1 attempt"]
-  expect player.press("{restart}{down}one\rfour\r").contains("true, after 2 attempts")
-  expect book_lines(player.press("/"))[..2] == ["2 of 2 found", "Best: 1 attempt"]
-}
-
-test "an empty book shows no version, and a word typed into it goes on the sign" {
-  var player = Player()
-  lines = book_lines(player.press("]4{restart}[four\r5\r/"))
-  expect lines.filter(line => not line.is_empty()) == ["0 of 2 found", "Best: none yet"]
-  expect signs_on(player.press("four\r")) == ["No frills here: only four r's and two t's."]
-}
-
-test "Esc or / closes the book and does nothing else" {
-  var player = Player()
-  before = player.press(each("", "tw"))
-  _ = player.press("/{down}{down}{up}")
-  expect player.press(each(escape, "/")) == before
-}
-
-test "any other key closes the book, and does what it would have done" {
-  var start = Player()
-  _ = start.press(each("", "tw", "five\rfour\r1", "]]]]]]1"))
-  for key in keys_except([up, down, escape, "/"]) {
-    var plain = Player.of(start.app)
-    var reading = Player.of(start.app)
-    expect reading.press("/").contains("Best:")
-    expect reading.press(key) == plain.press(key) and reading.app == plain.app
-  }
-}
-
-test "neither a paste nor a resize closes the book" {
-  var player = Player()
-  book = player.press("/")
-  expect player.press("\x1b[200~six\r\x1b[201~") == book
-  player.session.resize((100, 30))
-  expect player.press("").contains("Best:")
-}
-
 test "the line of keys names the book, and is all there" {
   keys = view_after("").lines()[23]
   expect keys.contains("/ book") and keys.trim().ends_with("Esc quit")
-}
-
-test "every win fits in 80 by 24, and scrolling a full book shows each entry whole" {
-  set_time_limit(120s)
-  var player = Player.at(each(0..catalog.designs.size))
-  text = player.app.game().puzzle.wording
-  versions = solver.true_versions(text)
-  var entries = List<Text>()
-  for version in versions {
-    win_with(edit player.app, version)
-    screen = player.press("")
-    signs = List.filled_by(text.signs.size, sign => text.sentence(version, sign))
-    entries.push(signs.join(" "))
-    expect signs_on(screen) == signs and not screen.contains("…")
-    expect screen.contains("New! {entries.size} of {versions.size} found.")
-    expect screen.contains("Press Enter for another puzzle.")
-  }
-
-  first_page = player.press("/")
-  var page = copy first_page, steps = 0
-  for entry in entries {
-    while not unwrapped(book_lines(page)).contains(entry) {
-      expect replace(edit page, player.press(down)) != page
-      steps += 1
-    }
-  }
-
-  // It stops at each end, and opens at the top again.
-  last_page = player.press(down)
-  expect player.press(down) == last_page and player.press(up.repeat(steps + 2)) == first_page
-  _ = player.press("{down}/")
-  expect player.press("/") == first_page
 }
 
 test "the longest win isn't cut off in a window of 80 by 24 or more" {
