@@ -1,3 +1,4 @@
+// Which attempt a hint picks. src/view_tests/hints.tests has what it says on the screen.
 import ./book { Book }
 import ./catalog
 import ./game { SavedGame }
@@ -23,60 +24,31 @@ fn follow_hints(take game: Game) -> Int {
   game.earlier.size - attempts_before
 }
 
-test "hints lead to a win from wherever the player has got to" (
-  level: u8,
-  toggles: List<(u8, u8)>,
-  number: Number,
-) {
-  var game = Game(catalog.issue(level % catalog.designs.size))
-  text = game.puzzle.wording
+fn with_book(game: Game, entries: [Version]) -> Game {
+  Game.resume(game.puzzle, SavedGame { ..game.saved(), past_wins: Book { entries } })
+    else panic("the book breaks a rule")
+}
 
-  // A player's move may be refused, which changes nothing.
-  game.write_number(0, number) catch _ {}
+// Toggles each padding word on the sign that's given with it, and then writes the numbers. A move
+// may be refused, which changes nothing.
+fn make_moves(edit game: Game, toggles: [(u8, u8)] = [], written: [Number] = []) {
+  text = game.puzzle.wording
   for (word, sign) in toggles {
     if text.padding_words.is_empty() { break }
     game.toggle_padding(word % text.padding_words.size, sign % text.signs.size) catch _ {}
   }
 
-  _ = follow_hints(game)
+  for blank, number in written.first_items(text.blanks.size) {
+    game.write_number(blank, number) catch _ {}
+  }
 }
 
-// The games that one attempt leads to. No true version of a sample has a number as large as nine.
-fn one_attempt_on(game: Game) -> List<Game> {
-  var games = List<Game>()
-  for blank in 0..game.current.numbers.size {
-    for number in 0..9 {
-      var next = game
-      next.write_number(blank, number) catch _ { continue }
-      games.push(next)
-    }
-  }
+data Position { level: u8, toggles: [(u8, u8); 3], written: [LikelyNumber; 6] }
 
-  for word in 0..game.current.padding.size {
-    for sign in 0..game.puzzle.wording.signs.size {
-      var next = game
-      next.toggle_padding(word, sign) catch _ { continue }
-      games.push(next)
-    }
-  }
-
-  games
-}
-
-// This plays the game's own moves, and knows nothing of the solver or of distances.
-test "from every position on small signs, no attempt wins sooner than the hint's" {
-  var games: List<Game> = [game_of(each(notice(), pair()), [9, 9])]
-  var hints_needed = Map.of(games, game => (game.current, follow_hints(game)))
-  while games.pop() is some(game) {
-    for next in one_attempt_on(game) {
-      if not hints_needed.has(next.current) {
-        hints_needed[next.current] = follow_hints(next)
-        games.push(next)
-      }
-
-      expect hints_needed[game.current] <= 1 + hints_needed[next.current]
-    }
-  }
+fn game_at(position: Position) -> Game {
+  var game = Game(catalog.issue(position.level % catalog.designs.size))
+  make_moves(edit game, position.toggles, position.written.map(number => Number(number)))
+  game
 }
 
 test "padding that can work is kept, though it isn't the issued solution's" {
@@ -86,56 +58,15 @@ test "padding that can work is kept, though it isn't the issued solution's" {
   expect next_hint(game)?.step is some(:write(_, _))
 }
 
-data Position { level: u8, toggles: [(u8, u8); 3], written: [LikelyNumber; 6] }
-
-// A move may be refused, which changes nothing.
-fn game_at(position: Position) -> Game {
-  var game = Game(catalog.issue(position.level % catalog.designs.size))
-  text = game.puzzle.wording
-  for (word, sign) in position.toggles {
-    if text.padding_words.is_empty() { break }
-    game.toggle_padding(word % text.padding_words.size, sign % text.signs.size) catch _ {}
-  }
-
-  for blank in 0..text.blanks.size {
-    game.write_number(blank, position.written[blank]) catch _ {}
-  }
-
-  game
-}
-
-// Settles the first difference from the nearest true version, with no search.
-fn direct_step(game: Game) -> Step? {
-  from = game.current
-  versions = solver.true_versions(game.puzzle.wording)
-  to = try versions.min_by(version => distance(from, version))
-  for word, place in from.padding {
-    if place is some(sign) and to.padding[word] is none { return :remove(word, sign) }
-  }
-
-  for word, place in from.padding {
-    if to.padding[word] is some(sign) and place != sign {
-      return if place is none { :add(word, sign) } else { :move(word, sign) }
-    }
-  }
-
-  for blank, number in to.numbers {
-    if from.numbers[blank] != number { return :write(blank, number) }
-  }
-
-  none
-}
-
-fn with_book(game: Game, entries: [Version]) -> Game {
-  Game.resume(game.puzzle, SavedGame { ..game.saved(), past_wins: Book { entries } })
-    else panic("the book breaks a rule")
-}
-
-test "with an empty or a full book, a hint goes straight for the nearest win" (position: Position) {
-  game = game_at(position)
-  full = with_book(game, solver.true_versions(game.puzzle.wording).reversed())
-  expect next_hint(game) == direct_step(game).map(step => Hint { step, is_found: false })
-  expect next_hint(full) == direct_step(game).map(step => Hint { step, is_found: true })
+test "hints lead to a win from wherever the player has got to" (
+  level: u8,
+  toggles: List<(u8, u8)>,
+  number: Number,
+) {
+  var game = Game(catalog.issue(level % catalog.designs.size))
+  make_moves(edit game, written: [number])
+  make_moves(edit game, toggles)
+  _ = follow_hints(game)
 }
 
 test "hints lead to a nearest win, and a new one if they can, whatever the order of the book" (
@@ -160,9 +91,65 @@ test "hints lead to a nearest win, and a new one if they can, whatever the order
   expect game.is_won() and missing.has(game.current) == can_be_new
 }
 
+// A model of how hints break ties. It heads for the solver's first nearest version, and drops a
+// word, or else adds or moves one, or else writes a number, taking the first of each. It checks
+// `nearest_win` and `step_toward`, so it mustn't call them.
+fn direct_step(game: Game) -> Step? {
+  from = game.current
+  versions = solver.true_versions(game.puzzle.wording)
+  to = try versions.min_by(version => distance(from, version))
+  for word, place in from.padding {
+    if place is some(sign) and to.padding[word] is none { return :remove(word, sign) }
+  }
+
+  for word, place in from.padding {
+    if to.padding[word] is some(sign) and place != sign {
+      return if place is none { :add(word, sign) } else { :move(word, sign) }
+    }
+  }
+
+  for blank, number in to.numbers {
+    if from.numbers[blank] != number { return :write(blank, number) }
+  }
+
+  none
+}
+
+test "with an empty or a full book, ties go to the first nearest win, and padding comes first" (
+  position: Position,
+) {
+  game = game_at(position)
+  full = with_book(game, solver.true_versions(game.puzzle.wording).reversed())
+  expect next_hint(game) == direct_step(game).map(step => Hint { step, is_found: false })
+  expect next_hint(full) == direct_step(game).map(step => Hint { step, is_found: true })
+}
+
+// The games that one attempt leads to. No true version of a sample has a number as large as nine.
+fn one_attempt_on(game: Game) -> List<Game> {
+  var games = List<Game>()
+  for blank in 0..game.current.numbers.size {
+    for number in 0..9 {
+      var next = game
+      next.write_number(blank, number) catch _ { continue }
+      games.push(next)
+    }
+  }
+
+  for word in 0..game.current.padding.size {
+    for sign in 0..game.puzzle.wording.signs.size {
+      var next = game
+      next.toggle_padding(word, sign) catch _ { continue }
+      games.push(next)
+    }
+  }
+
+  games
+}
+
 // A game that shows some version, and the versions from which one attempt leads to that one.
 data Junction { game: Game, reached_from: List<Version> = [] }
 
+// Finds every position that the game's own moves lead to.
 fn explore(start: Game) -> Map<Version, Junction> {
   var junctions = Map.of_pairs([(start.current, Junction { game: start })])
   var waiting = Deque<Game>()
@@ -176,6 +163,16 @@ fn explore(start: Game) -> Map<Version, Junction> {
   }
 
   junctions
+}
+
+// This plays the game's own moves, and knows nothing of the solver or of distances.
+test "from every position on small signs, no attempt wins sooner than the hint's" {
+  junctions = explore(game_of(each(notice(), pair()), [9, 9]))
+  hints_needed =
+    Map.of_pairs(junctions.map((version, junction) => (version, follow_hints(junction.game))))
+  for to, junction in junctions {
+    for from in junction.reached_from { expect hints_needed[from] <= 1 + hints_needed[to] }
+  }
 }
 
 // Works back from the goals by the game's own moves, and knows nothing of distances.
