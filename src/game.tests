@@ -23,7 +23,7 @@ test "the same numbers and counts with other padding are no loop" {
   expect game.loop_start() == 0
 }
 
-test "nor is the same word on another sign" {
+test "the same padding word on another sign is no loop" {
   var game = game_of(pair(), [9, 9])
   game.toggle_padding(0, 0)
   game.toggle_padding(0, 1)

@@ -70,7 +70,7 @@ test "keys that make no whole code all arrive, and so does any key half a second
   expect events_from(bursts.map(burst => burst[..]), 500ms) == as_keys(bursts.join(""))
 }
 
-test "so do more of them than one read returns" {
+test "keys that make no whole code all arrive, even more of them than one read returns" {
   keys = "\x1b[{"0".repeat(5888)}e"
   expect events_from([keys], 0s) == as_keys(keys)
 }

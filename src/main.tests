@@ -39,7 +39,7 @@ test "Esc and a letter that arrives with it are two keys" {
   expect screen_after(["tw\x1bsix\r"]).contains("This notice contains five e's and six t's.")
 }
 
-test "so are Esc and the capital O of One" {
+test "Esc and the capital O of One are two keys, even if they arrive together" {
   expect screen_after(["\x1bOne\r"]).contains("This notice contains five e's and one t.")
 }
 
@@ -74,7 +74,7 @@ test "the terminal is put back after SIGTERM" {
   expect Terminal.mode is :normal and Signals.exit_signal == :term
 }
 
-test "it says so if there's no terminal" {
+test "the game says so if there's no terminal" {
   Terminal.attached = false
   expect main() == 1 and Log.lines.any(line => line.contains("can't use the terminal"))
 }
@@ -95,13 +95,13 @@ test "a stray Esc and a bracket swallow no key, at once or later" {
   expect screen.contains("four i's and four o's.") and screen.contains("2: 4 4 +5")
 }
 
-test "nor do they swallow a number word that arrives with them" {
+test "a stray Esc and a bracket don't swallow a number word that arrives with them" {
   screen = screen_after(["\x1b[one\r"])
   expect screen.contains("11. The whirlpool") and screen.contains("one e")
   expect screen.contains("1:") and not screen.contains("2:")
 }
 
-test "nor Ctrl-C" {
+test "a stray Esc and two brackets don't swallow a later Ctrl-C" {
   run_as_written()
   Stdin.after(1s, "\x1b[[")
   Stdin.after(1500ms, "\x03")
@@ -171,7 +171,7 @@ test "a signal's last try at saving doesn't wait for a stalled terminal" {
   expect has_saved_win()
 }
 
-test "nor does any other ending's, wherever the terminal stalls" {
+test "no ending's last try at saving waits for the terminal, wherever it stalls" {
   Stdin.after(2500ms, each("", "\x1b"))
   Stdin.after(4s, each("", "/", "q", "\x03", "\x1a"))
   Signals.after(5s, each(:term, :hup, :int, :quit))
@@ -203,7 +203,7 @@ test "a win just before Ctrl-Z is saved before the game is suspended" {
   expect Log.lines == ["suspended, with the win saved: true"]
 }
 
-test "if that save fails, Ctrl-Z still suspends the game, and play then goes on" {
+test "Ctrl-Z suspends the game even if saving fails, and play then goes on" {
   Stdin.after(1600ms, "\x1a")
   Stdin.after(3s, "\x1bq")
   with Terminal = WatchedTerminal {} { play_with_an_unsaved_win() }

@@ -19,6 +19,6 @@ test "the start of a word is completed to the smallest number" {
   expect complete("twenty-") == 21
 }
 
-test "anything else is no number" {
+test "text that begins no number word is no number" {
   expect complete(each("", "5", "fourty", "fivee", "-", "hundred", "é")) is none
 }

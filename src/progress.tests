@@ -35,7 +35,7 @@ test "a save that's cut short or added to is damaged" {
   expect decode(each(save + [0], save + save, copy "hello".bytes, [0, 0, 0, 0])) fails :garbled
 }
 
-test "so is one with any bit flipped" {
+test "a save with any bit flipped is damaged" {
   var save = encode(played())
   bit: u8 = 1 << each(0..8)
   for at in 0..save.size {
@@ -96,7 +96,7 @@ test "attempts that the rules forbid are damage" {
   expect decode(save) fails :against_the_rules
 }
 
-test "so is a book that no wins could have filled" {
+test "a book that no wins could have filled is damage" {
   green = notice([5, 4], [5])
   expect decode(with_book([green], 2)).games[0].book() == Book { entries: [green], best: 2 }
 
@@ -112,7 +112,7 @@ test "so is a book that no wins could have filled" {
   expect decode(save) fails :against_the_rules
 }
 
-test "no bytes with the right checksum make it panic" (at: u16, byte: u8) {
+test "no bytes with the right checksum make reading a save panic" (at: u16, byte: u8) {
   var body = encode(played())
   body.truncate(body.size - checksum_size)
   body[at % body.size] = byte

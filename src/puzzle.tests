@@ -10,7 +10,7 @@ test "a design with no solution isn't issued" {
   expect issued(Wording { ..notice(), max_padding: 0 }, [5, 3]) is none
 }
 
-test "nor is one that's true already, or that leaves a blank empty" {
+test "a design that's true already, or that leaves a blank empty, isn't issued" {
   expect issued(pair(), [5, 2]) is none
   expect issued(pair(), [5]) is none
 }

@@ -177,7 +177,7 @@ test "a save that can't be read or written is refused" with scenarios {
   })
 }
 
-test "so is one on a full disk, one that's a folder, and one with nowhere to be" with scenarios {
+test "a save that's on a full disk, is a folder or has nowhere to be is refused" with scenarios {
   on_a_machine(["HOME="], () => {
     expect_refusal("HOME isn't set", ".local/state/sentence/progress")
     write_file("folder/file", "")
@@ -290,7 +290,7 @@ test "play goes on while saving fails, and the next change tries again" with sce
   })
 }
 
-test "every way of quitting tries again too" with scenarios {
+test "every way of quitting tries a failed save again" with scenarios {
   keys: Str? = each("\x1bq", "\x03", none)
   on_a_machine(() => {
     game = start_game(fresh_sign)
@@ -303,7 +303,8 @@ test "every way of quitting tries again too" with scenarios {
   })
 }
 
-test "if that fails, it says so, and the last good save is still there" with scenarios {
+test "if the last try at saving fails, the game says so, and the last good save stays"
+    with scenarios {
   on_a_machine(() => {
     game = start_game(fresh_sign)
     press(game, "=", "1: 5 5")
@@ -380,7 +381,7 @@ test "a forgotten game doesn't write over another game's win" with scenarios {
   })
 }
 
-test "nor does a game write over a backup that's restored while it runs" with scenarios {
+test "a game doesn't write over a backup that's restored while it runs" with scenarios {
   on_a_machine(() => {
     first = start_game(fresh_sign, "--save backup")
     press(first, "four\r5", "New!")
@@ -461,7 +462,7 @@ test "a change is saved exactly when the save is missing or is as the game last 
   })
 }
 
-test "a save that's replaced during a slow write is left alone too" with scenarios {
+test "a save that's replaced during a slow write is left alone" with scenarios {
   pause = 25ms + 50ms * each(0..6)
   is_starting = each(false, true)
   on_a_machine(() => {

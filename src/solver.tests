@@ -16,7 +16,7 @@ fn try_every_number(text: Wording, padding: [Size?]) -> Set<Version> {
   found
 }
 
-test "it agrees with trying every number" (
+test "the solver agrees with trying every number" (
   first: LetterChoice,
   second: LetterChoice,
   is_pair: Bool,
@@ -32,7 +32,9 @@ test "it agrees with trying every number" (
 }
 
 // Six blanks are too many to try every number, so this adds letters until a version is true.
-test "it finds a true version on full-size signs that are known to have one" (drawn: [Number; 6]) {
+test "the solver finds a true version on full-size signs that are known to have one" (
+  drawn: [Number; 6],
+) {
   for design in catalog.designs {
     var text = design.wording
     var planted = Version {
@@ -60,18 +62,18 @@ fn find_understated(text: Wording, version: Version) -> Size? {
   none
 }
 
-test "it finds the true versions of every padding" {
+test "the solver finds the true versions of every padding" {
   text = each(notice(), pair())
   expected = every_padding(text).flat_map(padding => try_every_number(text, padding).keys())
   expect Set.of(true_versions(text)) == Set.of(expected)
 }
 
-test "it pads no more than it has to" {
+test "the solver pads no more than it has to" {
   expect try_every_number(notice(), [none, none, none]).is_empty()
   expect solve(notice()) is some(found) and notice().is_true(found) and found.padding_count() == 1
 }
 
-test "it finds nothing if there's nothing to find" {
+test "the solver finds nothing if there's nothing to find" {
   expect solve(Wording { ..notice(), max_padding: 0 }) is none
 }
 

@@ -70,7 +70,7 @@ test "Esc or / closes the book and does nothing else" {
   expect player.press(each(escape, "/")) == before
 }
 
-test "any other key closes the book, and does what it would have done" {
+test "any key but Up, Down, Esc and / closes the book, and does what it would have done" {
   var start = Player()
   _ = start.press(each("", "tw", "five\rfour\r1", "]]]]]]1"))
   for key in keys_except([up, down, escape, "/"]) {

@@ -15,7 +15,9 @@ test "honest corrections go around in a circle" {
   expect not player.press("3").contains("A loop!")
 }
 
-test "= makes the same corrections" { expect view_after("=======").contains("as attempt 1.") }
+test "copying the counts with = goes around in a circle" {
+  expect view_after("=======").contains("as attempt 1.")
+}
 
 test "a loop's advice depends on whether the puzzle has padding" {
   (keys, way_out) = each(
@@ -72,7 +74,7 @@ test "attempts that differ only in their padding are told apart in the list" {
   expect screen.contains("+1A2A3A") and screen.contains("+1A2A3B")
 }
 
-test "the widest attempts keep to the rules too" {
+test "the screen agrees with the model on the widest attempts" {
   var referee = Referee(each(0..catalog.designs.size))
   for blank in 0..referee.model.wording().blanks.size {
     referee.select(blank)

@@ -10,7 +10,7 @@ test "a puzzle waits as it was left, until it's restarted" {
   expect restarted.contains("three t's") and not restarted.contains("A loop!")
 }
 
-test "Page Up and Page Down change puzzle too" {
+test "Page Up and Page Down change puzzle, as the brackets do" {
   expect view_after("=\x1b[5~") == view_after("=[") and view_after("=\x1b[6~") == view_after("=]")
 }
 

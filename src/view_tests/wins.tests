@@ -45,7 +45,7 @@ test "a player who has won with no room left isn't told to drop a word" {
   expect screen.contains("It's true already")
 }
 
-test "nor is a player who has won told to spell a number out" {
+test "a player who has won isn't told to spell a number out" {
   screen = view_after("five\rfour\r1" + "7")
   expect screen.contains("Every word is true") and screen.contains("It's true already")
 }
