@@ -8,6 +8,9 @@ import ./wording { Blank }
 
 pub type Saving = off | working | failing
 
+// What's on top of the puzzle.
+pub type Overlay = nothing | book | quit_offer
+
 pub type App {
   // One for each puzzle, so that leaving a puzzle loses nothing.
   pub readonly games: List<Game>,
@@ -18,8 +21,7 @@ pub type App {
   pub readonly typed: Text = "",
   // The answer to the last key, if it needed one.
   pub notice: Text = "",
-  pub is_confirming_quit: Bool = false,
-  pub is_book_open: Bool = false,
+  pub readonly overlay: Overlay = :nothing,
   pub saving: Saving = :off,
 }
   claim @level < @games.size and @selected < @games[@level].current.numbers.size
@@ -181,9 +183,13 @@ pub fn App.erase_char(edit self) { _ = @typed.pop() }
 
 // Drops a half-typed word, or if there's none, offers to quit.
 pub fn App.back_out(edit self) {
-  @is_confirming_quit = @typed.is_empty()
-  @typed.clear()
+  if @typed.is_empty() { @overlay = :quit_offer } else { @typed.clear() }
 }
+
+// A half-typed word waits behind the book.
+pub fn App.open_book(edit self) { @overlay = :book }
+
+pub fn App.close_overlay(edit self) { @overlay = :nothing }
 
 pub fn App.move_selection(edit self, step: Int) {
   claim @level == old @level

@@ -26,7 +26,7 @@ const book_key_help = [("↑↓", "scroll"), ("/ or Esc", "close")]
 pub fn show(edit app: App) {
   ui.with_size((columns, rows) => ui.column(height: :fill, padding: (1, 0), () => {
     header(app)
-    if app.is_book_open {
+    if app.overlay is :book {
       book_page.show(app)
       return show_keys(book_key_help)
     }
@@ -45,12 +45,8 @@ pub fn show(edit app: App) {
     }
   }))
 
-  if app.is_confirming_quit { quit_dialog(app) }
-  ui.intercept_keys(event => {
-    answer_quit_offer(edit app, event)
-      or handle_book_key(edit app, event)
-      or handle_key(edit app, event)
-  })
+  if app.overlay is :quit_offer { quit_dialog(app) }
+  ui.intercept_keys(event => handle_overlay_key(edit app, event) or handle_key(edit app, event))
 }
 
 fn quit_dialog(app: App) {
@@ -60,11 +56,21 @@ fn quit_dialog(app: App) {
   })
 }
 
+// Whatever is on top gets each key first, and returns true if it has used it up. A paste isn't a
+// key, so it closes nothing.
+fn handle_overlay_key(edit app: App, event: tui.Event) -> Bool {
+  if event is not :key(_, _) { return false }
+  match app.overlay {
+    :nothing => false
+    :quit_offer => answer_quit_offer(edit app, event)
+    :book => handle_book_key(edit app, event)
+  }
+}
+
 // Any key closes the offer. Returns false for one that isn't an answer, so that it does its usual
 // job.
 fn answer_quit_offer(edit app: App, event: tui.Event) -> Bool {
-  if not app.is_confirming_quit or event is not :key(_, _) { return false }
-  app.is_confirming_quit = false
+  app.close_overlay()
   match event {
     :key(:char('q' | 'Q'), :plain) => ui.quit()  // No number word has this letter.
     :key(:escape, _) => {}
@@ -76,12 +82,11 @@ fn answer_quit_offer(edit app: App, event: tui.Event) -> Bool {
 
 // Returns false for a key that isn't the book's, which closes it and does its usual job.
 fn handle_book_key(edit app: App, event: tui.Event) -> Bool {
-  if not app.is_book_open or event is not :key(_, _) { return false }
   match event {
     :key(:up, _) => book_page.scroll(app, -1)
     :key(:down, _) => book_page.scroll(app, 1)
     else => {
-      app.is_book_open = false
+      app.close_overlay()
       return event is :key(:escape, _) | :key(:char('/'), :plain)
     }
   }
@@ -97,7 +102,7 @@ fn handle_key(edit app: App, event: tui.Event) -> Bool {
     :key(:char(char), :plain) if char is '1'..='9' => app.toggle_padding(Int(char) - Int('1'))
     :key(:char('='), :plain) => app.copy_count()
     :key(:char('?'), :plain) => app.give_hint()
-    :key(:char('/'), :plain) => app.is_book_open = true
+    :key(:char('/'), :plain) => app.open_book()
     :key(:char('['), :plain) | :key(:page_up, _) => app.move_level(-1)
     :key(:char(']'), :plain) | :key(:page_down, _) => app.move_level(1)
     :key(:char('r'), :ctrl) => app.restart()
