@@ -184,7 +184,7 @@ src/book.stet. The puzzles are in src/catalog.stet, src/solver.stet finds their 
 src/hints.stet leads to one. src/app.stet has the interface's state, and src/view.stet its keys and
 layout. src/keyboard.stet tells a stray Esc from the codes in src/escape_codes.stet.
 src/progress.stet has the save's format, src/save_file.stet opens and writes it, and
-src/autosave.stet decides when. src/save_first.stet keeps the terminal from getting in its way.
+src/autosave.stet decides when. src/backlog.stet has what's waiting to be saved.
 src/proofs/ has lemmas, and src/test_helpers/ the model that the screen is tested against.
 
 A save holds the puzzles by their places in the catalog, and is checked against them. So a change

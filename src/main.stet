@@ -7,16 +7,12 @@ import io
 import screen_io { ScreenIo }
 import settings
 import system { Setting, unquoted_line }
-import tasks
 import terminal
-import extra/term_ui as ui
 import ./app { App }
-import ./autosave { Autosave, Backlog }
-import ./keyboard { Input, InputQueue, Keyboard }
+import ./autosave { run_and_save }
+import ./event_loop { run_view }
 import ./progress
 import ./save_file { SaveFile }
-import ./save_first { PutOff, SaveFirst, UnsentText }
-import ./view
 
 // A word puzzle: make each sign tell the truth about its own letters.
 data Options {
@@ -36,37 +32,6 @@ claim never uses files except [files.read, io.lock, io.make_folders, Snapshot.re
 
 // How long the program has to finish after a signal such as SIGTERM.
 const time_to_stop = 5s
-
-// Runs the view until it ends, on a terminal that has been taken over. `before_pass` sees each
-// change.
-fn run_view(edit app: App, before_pass: concurrent fn(edit App)) -> ui.Ending {
-  options = ui.Options { uses_mouse: false, uses_alt: false, redraw_on: autosave.status_changed }
-  with Input = InputQueue(), ScreenIo = Keyboard {} {
-    ui.run(edit app, options, (edit draft, edit provider) => with ui.View = edit provider {
-      before_pass(edit draft)
-      view.show(edit draft)
-    })
-  }
-}
-
-fn run_and_save(edit app: App, edit file: SaveFile) -> ui.Ending {
-  with Autosave = Backlog(app), PutOff = UnsentText {} {
-    ending = tasks.cancel_when_with(
-      edit file,
-      () => with ScreenIo = SaveFirst {} {
-        run_view(edit app, (edit draft) => draft.saving = Autosave.offer(draft))
-      },
-      (edit lent) => autosave.keep_saving(edit lent),
-    )
-
-    // After a signal, the view may have taken a key since the last try. Signals are still being
-    // caught here, so one can't end the program in the middle of this.
-    _ = Autosave.offer(app)
-    autosave.finish(edit file)
-    ScreenIo.write(PutOff.take_all())
-    ending
-  }
-}
 
 // Takes over the terminal, plays, and then puts the terminal back. Returns the exit status.
 fn play(take app: App, take file: SaveFile?) -> u8 {

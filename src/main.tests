@@ -1,6 +1,7 @@
 // These tests run the real main on a fake terminal. Time is simulated, so waiting takes no time.
 import sockets { FakeSignals }
 import system { FakeDisk, FakeEnv, FakeLog, FakeStdin, FakeStdout, Stdout }
+import tasks
 import unix { FakeTerminal, InputMode, Terminal }
 import ./test_helpers/english
 import ./test_helpers/player { view_after }
