@@ -74,38 +74,61 @@ pub fn InputQueue.receive(edit self, bytes: [u8]) {
   @pass_on()
 }
 
-// Takes what's held as separate keys.
+// Stops waiting for the rest of a code.
 pub fn InputQueue.give_up(edit self) {
   @given_up = replace(edit @held, [])
-  @ready.extend(@given_up.replace([escape], escape_key))
+  @pass_on_keys(@given_up)
 }
 
 // Makes everything ready, up to any code that's unfinished.
 fn InputQueue.pass_on(edit self) {
-  while not @held.is_empty() {
-    var size = @held.find_or_end(escape)
-    if size == 0 {
-      match escape_codes.fit(@held) {
-        :whole(code_size) => size = code_size
-        :no_code => size = 1
-        :unfinished => return
-      }
+  while @take_piece() is some(piece) {
+    @track_paste(piece.bytes)
+    if @is_pasting {
+      @ready.extend(piece.bytes)
+    } else if piece.is_code {
+      @pass_on_code(piece.bytes)
+    } else {
+      @pass_on_keys(piece.bytes)
     }
-
-    piece = @held[..size]
-    @is_pasting = if @is_pasting { piece != paste_end.bytes } else { piece == paste_start.bytes }
-    @ready.extend(if @is_pasting { piece } else { for_the_parser(piece) })
-    @held.remove_range(0, size)
   }
 }
 
-// Takes plain keys, a stray Esc or a whole code.
-fn for_the_parser(piece: [u8]) -> [u8] {
-  if piece.first() != escape { return piece }
-  if piece.size == 1 { return escape_key.bytes }
+// One whole code, or else keys: a stray Esc, or all that comes before the next Esc.
+data Piece { bytes: List<u8>, is_code: Bool }
 
-  // It doesn't see that a few codes have ended, such as rxvt's Shift-F12. None of them has a job.
-  var parser = tui.InputParser.new(piece.size)
-  parser.push(piece)
-  if parser.next() is none { piece[..0] } else { piece }
+// Returns none if nothing is held, or only the front of a code.
+fn InputQueue.take_piece(edit self) -> Piece? {
+  first = try @held.first()
+  (size, is_code) = if first != escape {
+    (@held.find_or_end(escape), false)
+  } else {
+    match escape_codes.fit(@held) {
+      :whole(code_size) => (code_size, true)
+      :no_code => (1, false)
+      :unfinished => return none
+    }
+  }
+
+  piece = Piece { bytes: @held[..size], is_code }
+  @held.remove_range(0, size)
+  piece
+}
+
+fn InputQueue.track_paste(edit self, piece: [u8]) {
+  if piece == paste_start.bytes { @is_pasting = true }
+  if piece == paste_end.bytes { @is_pasting = false }
+}
+
+// Each Esc goes in a form that the parser can't take for the front of a code.
+fn InputQueue.pass_on_keys(edit self, keys: [u8]) {
+  @ready.extend(keys.replace([escape], escape_key))
+}
+
+// The parser doesn't see that a few codes have ended, such as rxvt's Shift-F12, and would take the
+// next key as part of them. None of them has a job, so they're dropped.
+fn InputQueue.pass_on_code(edit self, code: [u8]) {
+  var parser = tui.InputParser.new(code.size)
+  parser.push(code)
+  if parser.next() is not none { @ready.extend(code) }
 }
