@@ -28,8 +28,7 @@ These are the ones that neither SPEC.md nor README.md gives.
 ### Signs and attempts
 - After "one" the letter has no plural, so that sign has one s fewer.
 - A space is typed as a hyphen, and one at the end is ignored, so "twenty-" writes twenty.
-- An attempt is one change to the signs: a number written, or a padding word added, moved or
-  dropped. Writing the number that's already there isn't one, and nor is a word that's half typed.
+- Writing the number that's already there isn't an attempt, and nor is a word that's half typed.
 - Each padding word can be on one sign at a time. Padding appears in the list's order, whatever
   order it was added in.
 - Two puzzles offer no padding. Each of the others needs some.
@@ -37,7 +36,6 @@ These are the ones that neither SPEC.md nor README.md gives.
 ### Hints
 - A hint selects the place from which to follow it, and can be followed at once. It's shown in full
   at 80 by 24.
-- The same signs with the same entries in the book always get the same hint.
 - Where several attempts lead to the chosen version equally soon, a hint drops a word if it can, or
   else adds or moves one, or else writes a number. It takes the first such word or number.
 

@@ -5,6 +5,12 @@ import ../test_helpers/player { Player, view_after }
 import ../test_helpers/referee { Referee, Step }
 import ../test_helpers/screens { signs_on }
 
+test "the first win in README.md goes as it says" {
+  screen = view_after("four\r5")
+  expect signs_on(screen) == ["This green notice contains five e's and four t's."]
+  expect screen.contains("Every word is true, after 2 attempts!")
+}
+
 test "a win says whether its version is new, and the dot outlasts a restart" {
   var player = Player()
   expect player.press("four\r5").contains("New! 1 of 23 found.")
